@@ -1,0 +1,71 @@
+// The phrases that the player has kept. This is all that the mirror knows: it has no tables of
+// counts and no counter, in which an erased phrase could linger.
+import json { Json }
+import ./notes { Note, Phrase }
+
+pub type Memory { pub readonly phrases: List<Phrase> }
+  // The oldest comes first, and no two have the same number.
+  // allow(slow-guard): even a thousand phrases take only a moment, when they are read from storage.
+  claim every later in 0..@phrases.size {
+    every earlier in 0..later { @phrases[earlier].number < @phrases[later].number }
+  }
+
+pub Memory is Json
+
+pub fn Memory.new() -> Memory { Memory { phrases: [] } }
+
+// Keeps these notes as the newest phrase, and returns its number.
+pub fn Memory.keep(edit self, notes: [Note]) -> Int {
+  claim @phrases == old @phrases + [Phrase { number: result, notes }]
+  claim every phrase in old @phrases { phrase.number < result }
+
+  number = @next_number()
+  @phrases.push(Phrase { number, notes })
+  number
+}
+
+pub fn Memory.erase(edit self, number: Int) {
+  claim @phrases == (old @phrases).filter(phrase => phrase.number != number)
+  claim every phrase in @phrases { phrase.number != number }
+
+  @phrases.retain(phrase => phrase.number != number)
+}
+
+// Undoes an erasure. If a newer phrase has taken its number, it comes back as the newest.
+pub fn Memory.restore(edit self, phrase: Phrase) {
+  claim @phrases.size == old @phrases.size + 1
+  claim any kept in @phrases {
+    kept.notes == phrase.notes and kept.is_favored == phrase.is_favored
+  }
+
+  if @phrases.any(kept => kept.number == phrase.number) {
+    @phrases.push(Phrase { ..phrase, number: @next_number() })
+  } else {
+    place = @phrases.find_where(kept => kept.number > phrase.number) else @phrases.size
+    @phrases.insert(place, phrase)
+  }
+}
+
+pub fn Memory.set_favored(edit self, number: Int, is_favored: Bool) {
+  claim @phrases.size == old @phrases.size
+  claim every i, before in old @phrases {
+    @phrases[i] == if before.number == number { Phrase { ..before, is_favored } } else { before }
+  }
+
+  place = @phrases.find_where(phrase => phrase.number == number) else return
+  @phrases[place].is_favored = is_favored
+}
+
+fn Memory.next_number(self) -> Int { (@phrases.last()?.number else 0) + 1 }
+
+spec fn after_keeping_and_erasing(before: Memory, notes: [Note]) -> Memory {
+  var memory = before
+  number = memory.keep(notes)
+  memory.erase(number)
+  memory
+}
+
+// A phrase that's kept and then erased leaves the memory just as if it had never been played.
+pub proof fn erasing_leaves_no_trace(before: Memory, notes: [Note]) {
+  claim after_keeping_and_erasing(before, notes) == before
+}

@@ -1,0 +1,26 @@
+// Notes, and the phrases that are made of them.
+import json { Json }
+
+// Pitches are numbered as in MIDI. The keyboard runs from middle C up an octave and a half, to F.
+pub const lowest_pitch = 60
+pub const highest_pitch = 77
+
+// Longer times are shortened to this, so that a key that was leaned on can't stall a reply.
+pub const longest_millis = 4000
+
+pub type Pitch = Int where lowest_pitch <= it <= highest_pitch
+pub type Millis = Int where 0 <= it <= longest_millis
+
+// `gap` is the time since the note before it began, so the notes of a chord have gaps near zero.
+// `hold` is how long its key was down.
+pub data Note is Json { pitch: Pitch, gap: Millis, hold: Millis }
+
+pub data Phrase is Json { key number: Int, notes: List<Note>, is_favored: Bool = false }
+
+const letters: List<Text> = ["C", "C♯", "D", "D♯", "E", "F", "F♯", "G", "G♯", "A", "A♯", "B"]
+
+pub fn pitch_name(pitch: Pitch) -> Text { "{letters[pitch % 12]}{pitch / 12 - 1}" }
+
+expect pitch_name(60) == "C4"
+expect pitch_name(70) == "A♯4"
+expect pitch_name(77) == "F5"
