@@ -1,0 +1,101 @@
+// Finds where the kept phrases carry on from the notes that have just been heard.
+import ./notes { Note, Phrase, Pitch }
+
+// In `phrases[phrase]`, the note at `next` comes just after the context's last `length` notes.
+pub data Match { phrase: Int, next: Int, length: Int }
+
+// The definition of a match, which the claims here and in reply.stet are stated by. A passage that
+// ends its phrase isn't one, since there would be nothing to play next.
+pub spec fn leads_up_to(context: [Pitch], notes: [Note], next: Int, length: Int) -> Bool {
+  1 <= length <= context.size
+    and length <= next < notes.size
+    and every back in 1..=length { notes[next - back].pitch == context[context.size - back] }
+}
+
+pub spec fn is_match(phrases: [Phrase], context: [Pitch], found: Match) -> Bool {
+  0 <= found.phrase < phrases.size
+    and leads_up_to(context, phrases[found.phrase].notes, found.next, found.length)
+}
+
+pub spec fn is_longest_match(phrases: [Phrase], context: [Pitch], found: Match) -> Bool {
+  is_match(phrases, context, found) and every other: Match {
+    not is_match(phrases, context, other) or other.length <= found.length
+  }
+}
+
+// How many of the notes before `next` are the same as those that end the context.
+fn shared_length(context: [Pitch], notes: [Note], next: Int) -> Int {
+  require 0 <= next < notes.size
+  claim result >= 0
+  claim every length: Int {
+    leads_up_to(context, notes, next, length) == (1 <= length <= result)
+  }
+
+  var length = 0
+  while length < min(next, context.size)
+      and notes[next - length - 1].pitch == context[context.size - length - 1] {
+    length += 1
+  }
+
+  length
+}
+
+spec fn comes_before(found: Match, phrase: Int, next: Int) -> Bool {
+  found.phrase < phrase or (found.phrase == phrase and found.next < next)
+}
+
+// What the search knows when it has got as far as this phrase and note.
+spec fn is_best_so_far(
+  phrases: [Phrase],
+  context: [Pitch],
+  best: [Match],
+  longest: Int,
+  phrase: Int,
+  next: Int,
+) -> Bool {
+  longest >= 1
+    and (longest == 1 or best.size > 0)
+    and every found in best {
+      is_match(phrases, context, found) and found.length == longest
+    }
+    and every other: Match {
+      if is_match(phrases, context, other) and comes_before(other, phrase, next) {
+        other.length < longest or best.has(other)
+      }
+    }
+}
+
+// Every place that matches as much of the context as any does, in the order they were played.
+pub fn longest_matches(phrases: [Phrase], context: [Pitch]) -> List<Match> {
+  claim every found in result { is_longest_match(phrases, context, found) }
+  claim every found: Match {
+    if is_longest_match(phrases, context, found) { result.has(found) }
+  }
+
+  claim result.is_empty() == every other: Match { not is_match(phrases, context, other) }
+
+  var best = List<Match>(), longest = 1
+  for phrase in 0..phrases.size {
+    invariant is_best_so_far(phrases, context, best, longest, phrase, 0)
+
+    notes = phrases[phrase].notes
+    for next in 0..notes.size {
+      invariant is_best_so_far(phrases, context, best, longest, phrase, next)
+
+      length = shared_length(context, notes, next)
+      if length > longest {
+        best.clear()
+        longest = length
+      }
+
+      if length == longest { best.push(Match { phrase, next, length }) }
+    }
+  }
+
+  best
+}
+
+// Whether any kept phrase goes on from this pitch.
+pub fn can_continue_from(phrases: [Phrase], pitch: Pitch) -> Bool {
+  not longest_matches(phrases, [pitch]).is_empty()
+}
