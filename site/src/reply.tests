@@ -1,0 +1,91 @@
+import ./memory { Memory }
+import ./tunes { phrases_of, pitches, spelled }
+
+fn played(reply: Reply) -> Text { spelled(reply.notes.map(it => it.note)) }
+
+// Every reply that a hundred seeds give, in alphabetical order.
+fn replies(tunes: [Str], call: Str, reach: Reach) -> List<Text> {
+  phrases = phrases_of(tunes)
+  var all = List.filled_by(100, seed => played(compose(phrases, pitches(call), reach, seed)))
+  all.sort()
+  all.dedup()
+  all
+}
+
+test "the mirror goes on from the end of one phrase into another, until it's stuck" {
+  reply = compose(phrases_of(["CDEF", "AEFGB"]), pitches("CD"), :three, 1)
+  expect played(reply) == "EFGB" and reply.ending == :stuck
+  expect reply.notes.map(it => (it.source, it.found.length)) == [(1, 2), (1, 3), (2, 2), (2, 3)]
+}
+
+test "there's no reply to a note that nothing has followed, or to silence" {
+  expect replies(["CDE"], "CDE", :three) == [""]
+  expect replies(["CDE"], "", :three) == [""]
+}
+
+test "the opening follows the whole call, however short the reach" {
+  expect replies(["CDEFG", "ADEFB"], "CDEF", :two) == ["G"]
+}
+
+test "it splices wherever phrases share as many notes as are within reach" {
+  expect replies(["CDEFG", "ADEFB"], "CD", :three) == ["EFB", "EFG"]
+  expect replies(["CDEFG", "ADEFB"], "CD", :five) == ["EFG"]
+  expect replies(["CDEFG", "ABEFc"], "CD", :three) == ["EFG"]
+  expect replies(["CDEFG", "ABEFc"], "CD", :two) == ["EFG", "EFc"]
+  expect replies(["CDEFGAB", "cDEFGAd"], "CD", :five) == ["EFGAB", "EFGAd"]
+  expect replies(["CDEFGAB", "cDEFGAd"], "CD", :all) == ["EFGAB"]
+}
+
+test "a tune that could go round forever rests where its phrase ends" {
+  reply = compose(phrases_of(["CDEFGC"]), pitches("C"), :three, 1)
+  expect played(reply) == "DEFGCDEFGCDEFGC" and reply.ending == :rested
+}
+
+test "a longer call gets a longer reply, up to a limit" {
+  phrases = phrases_of(["CDEFGC"])
+  expect compose(phrases, pitches("B".repeat(21) + "C"), :three, 1).notes.size == 25
+  expect compose(phrases, pitches("B".repeat(200) + "C"), :three, 1).notes.size == 48
+}
+
+test "a favored phrase wins four ties in five, but never beats a longer match" {
+  var phrases = phrases_of(["CDE", "FDG"])
+  phrases[1].is_favored = true
+  ties = List.filled_by(1000, seed => played(compose(phrases, pitches("AD"), :three, seed)))
+  expect 760 < ties.count(it => it == "G") < 840
+  for seed in 0..50 {
+    expect played(compose(phrases, pitches("CD"), :three, seed)) == "E"
+  }
+}
+
+// With so few pitches, phrases often share passages.
+type Low = Int where 60 <= it <= 62
+
+fn memory_of(tunes: [List<Low>]) -> Memory {
+  var memory = Memory()
+  for i, lows in tunes {
+    number = memory.keep(lows.map(pitch => Note { pitch, gap: 100 * lows.size % 900, hold: 90 }))
+    memory.set_favored(number, lows.size % 3 == 0)
+  }
+
+  memory
+}
+
+test "after an erasure, replies are those of a mirror that never heard the phrase" (
+  earlier: List<List<Low>>,
+  erased: List<Low>,
+  later: List<List<Low>>,
+  call: List<Low>,
+  reach: Reach,
+  seed: Int,
+) {
+  var forgetful = memory_of(earlier + [erased] + later)
+  forgetful.erase(earlier.size + 1)
+  innocent = memory_of(earlier + later)
+
+  heard = call.map(low => Pitch(low))
+  after_erasing = compose(forgetful.phrases, heard, reach, seed)
+  without = compose(innocent.phrases, heard, reach, seed)
+  expect after_erasing.notes.map(it => (it.note, it.found))
+    == without.notes.map(it => (it.note, it.found))
+  expect after_erasing.notes.all(it => it.source != earlier.size + 1)
+}
