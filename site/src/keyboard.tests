@@ -1,0 +1,50 @@
+import test_tabs { BrowserTab, css, open_tab, role }
+import ./listener { Listener }
+import ./speaker { Speaker }
+
+with test_tabs, Speaker = Listener {}
+
+fn keys_down(tab: BrowserTab) -> List<Text> { tab.texts(css(".key.down")) }
+
+test "a typed key sounds once, for as long as it's held" {
+  tab = open_tab("/")
+  tab.key_down("d")
+  tab.key_repeat("d")
+  expect keys_down(tab) == ["D"] and Speaker.heard == ["press E4"]
+  tab.key_up("d")
+  expect keys_down(tab) == [] and Speaker.heard == ["press E4", "release E4"]
+}
+
+test "the browser's shortcuts play nothing" {
+  tab = open_tab("/")
+  tab.press("ctrl+d")
+  expect Speaker.heard == []
+}
+
+test "the mouse slides from key to key, and lets go when it leaves the keyboard" {
+  tab = open_tab("/")
+  tab.point_at(role(:img, "C4"), 10.0, 100.0)
+  expect Speaker.heard == []
+  tab.pointer_down()
+  tab.point_at(role(:img, "C♯4"), 10.0, 10.0)
+  expect keys_down(tab) == ["W"]
+  tab.point_at(role(:img, "C♯4"), 10.0, -30.0)
+  expect Speaker.heard == ["press C4", "release C4", "press C♯4", "release C♯4"]
+}
+
+test "a key stays down until its last grip goes, and an interrupted touch lets go" {
+  tab = open_tab("/")
+  tab.finger_down(role(:img, "C4"), 10.0, 100.0)
+  tab.finger_down(role(:img, "G4"), 30.0, 100.0, finger: 2)
+  tab.press("a")
+  expect keys_down(tab) == ["A", "G"] and Speaker.heard == ["press C4", "press G4"]
+  tab.cancel_touch()
+  expect keys_down(tab) == []
+}
+
+test "leaving the tab lets go of the keys" {
+  tab = open_tab("/")
+  tab.key_down("a")
+  tab.hide()
+  expect Speaker.heard == ["press C4", "release C4"]
+}

@@ -1,0 +1,154 @@
+// Makes the sound with Web Audio. Each note is one sine wave that bends the frequency of another,
+// less and less as it fades, which is how the electric pianos of the 1980s were made.
+import browser
+import random
+import ./notes { Pitch }
+import ./speaker { Speaker, Voice }
+
+// The player has a warm electric piano. Her reflection is glassier, and further away.
+data Timbre { overtone: F64, brightness: F64, attack: F64, echo: F64, pan: F64 }
+
+table timbre_of(voice: Voice) -> Timbre {
+  :player => Timbre { overtone: 1.0, brightness: 1.7, attack: 0.004, echo: 0.18, pan: -0.15 }
+  :mirror => Timbre { overtone: 4.0, brightness: 1.1, attack: 0.012, echo: 0.55, pan: 0.15 }
+}
+
+const loudness = 0.22
+const echo_seconds = 2.2
+
+// However briefly a key is tapped, its note sounds for this long.
+const shortest_seconds = 0.09
+
+data Room { context: AudioContext, direct: AudioNode, echo: AudioNode }
+data Tone { waves: List<OscillatorNode>, damper: GainNode, start: F64 }
+data Scheduled { tone: Tone, end: F64 }
+
+var opened_room: Room? = none
+var held = Map<Pitch, Tone>()
+var scheduled = List<Scheduled>()
+
+pub data Synth {}
+
+pub Synth is Speaker {
+  fn press(self, pitch: Pitch) { hold_down(pitch) }
+  fn release(self, pitch: Pitch) { let_go(pitch) }
+
+  fn play(self, voice: Voice, pitch: Pitch, delay: Int, hold: Int) {
+    schedule(voice, pitch, delay, hold)
+  }
+
+  fn hush(self) { cut_scheduled() }
+}
+
+fn hold_down(pitch: Pitch) {
+  room = open_room() else return
+  @held[pitch] = room.strike(:player, pitch, room.context.current_time)
+}
+
+fn let_go(pitch: Pitch) {
+  tone = @held.swap_remove(pitch) else return
+  tone.damp(max(tone.damper.context.current_time, tone.start + shortest_seconds))
+}
+
+fn schedule(voice: Voice, pitch: Pitch, delay: Int, hold: Int) {
+  room = open_room() else return
+  now = room.context.current_time
+  tone = room.strike(voice, pitch, now + F64(delay) / 1000.0)
+  end = tone.start + max(F64(hold) / 1000.0, shortest_seconds)
+  tone.damp(end)
+  @scheduled.retain(it => it.end > now)
+  @scheduled.push(Scheduled { tone, end })
+}
+
+fn cut_scheduled() {
+  for it in @scheduled { it.tone.cut() }
+  @scheduled.clear()
+}
+
+// A browser allows sound only after a key press or a click, so the room is made for the first note.
+fn open_room() -> Room? {
+  if @opened_room is none and window.supports("AudioContext") { @opened_room = Room() }
+  room = try @opened_room
+  if room.context.state != :running { wake(room.context) }
+  room
+}
+
+action wake(context: AudioContext) {
+  overlap if running
+
+  await context.resume() catch _ {}
+}
+
+fn Room.new() -> Room {
+  context = AudioContext(latency_hint: :interactive)
+  limiter = DynamicsCompressorNode(context, threshold: -14, ratio: 8)
+  limiter.connect(context.destination)
+  echo = ConvolverNode(context, buffer: fading_noise(context))
+  echo.connect(limiter)
+  Room { context, direct: limiter, echo }
+}
+
+// A hall's answer to a clap is close to noise that dies away.
+fn fading_noise(context: AudioContext) -> AudioBuffer {
+  length = (context.sample_rate * echo_seconds).to_int_clamped(1, 1_000_000)
+  buffer = AudioBuffer(length: length, number_of_channels: 2, sample_rate: context.sample_rate)
+  var rng = random.new(1)
+  for channel in 0..2 {
+    samples = List.filled_by(length, i => {
+      left = 1.0 - F64(i) / F64(length)
+      F32((rng.float() * 2.0 - 1.0) * left * left * left)
+    })
+
+    buffer.copy_to_channel(Float32Array(samples), channel)
+  }
+
+  buffer
+}
+
+fn Room.strike(self, voice: Voice, pitch: Pitch, start: F64) -> Tone {
+  timbre = timbre_of(voice)
+  frequency = 440.0 * 2.0.pow(F64(pitch - 69) / 12.0)
+  carrier = OscillatorNode(@context, frequency: frequency)
+  bender = OscillatorNode(@context, frequency: frequency * timbre.overtone)
+
+  bend = GainNode(@context)
+  depth = frequency * timbre.overtone * timbre.brightness
+  bend.gain.set_value_at_time(depth, start)
+  bend.gain.set_target_at_time(depth * 0.15, start, 0.18)
+  bender.connect(bend)
+  bend.connect(carrier.frequency)
+
+  swell = GainNode(@context, gain: 0)
+  swell.gain.set_value_at_time(0, start)
+  swell.gain.linear_ramp_to_value_at_time(loudness, start + timbre.attack)
+  swell.gain.set_target_at_time(0, start + timbre.attack, 1.1)
+  damper = GainNode(@context)
+  carrier.connect(swell)
+  swell.connect(damper)
+  @place(damper, timbre)
+
+  carrier.start(start)
+  bender.start(start)
+  Tone { waves: [carrier, bender], damper, start }
+}
+
+fn Room.place(self, sound: AudioNode, timbre: Timbre) {
+  panner = StereoPannerNode(@context, pan: timbre.pan)
+  send = GainNode(@context, gain: timbre.echo)
+  sound.connect(panner)
+  panner.connect(@direct)
+  panner.connect(send)
+  send.connect(@echo)
+}
+
+fn Tone.damp(self, at: F64) {
+  @damper.gain.set_target_at_time(0, at, 0.09)
+  for wave in @waves { wave.stop(at + 0.8) }
+}
+
+// This is as quick as it can be without a click.
+fn Tone.cut(self) {
+  now = @damper.context.current_time
+  if @start > now { return @damper.disconnect() }
+  @damper.gain.set_target_at_time(0, now, 0.015)
+}
