@@ -7,6 +7,7 @@
   --player: #ffe3a6;
   --quiet: #9ea3bf;
   --font-heading: "Iowan Old Style", "Palatino Linotype", Palatino, Georgia, "Liberation Serif", serif;
+  --card-height: clamp(76px, 12dvh, 110px);
   --keyboard-width: min(100vw - 16px, 760px, 88dvh);
   --keyboard-height: clamp(104px, 17dvh, 190px);
 }

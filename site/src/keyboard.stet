@@ -4,6 +4,8 @@ import ./notes { pitch_name }
 import ./session
 
 pub fn key_down(event: KeyEvent) {
+  // A Mac reports no key as let go while Command is down.
+  if event.key == "Meta" { session.release_all() }
   if event.ctrl or event.meta or event.alt { return }
   pitch = keys.pitch_of_code(event.code) else return
   event.prevent_default()

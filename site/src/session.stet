@@ -1,11 +1,18 @@
 // What the player is doing at the keyboard.
+import ./library
 import ./notes { Pitch }
+import ./recording { Take }
 import ./speaker { Speaker }
 
 // What holds a key down: one of the computer's keys, or a finger or the mouse.
 pub type Grip = typed(code: Text) | pointer(id: Int)
 
+const pause = 1200ms
+
 var grips = Map<Grip, Pitch>()
+
+var current = Take()
+var opened_at = Clock.monotonic()
 
 pub live held = @grips.values()
 
@@ -15,18 +22,41 @@ pub fn press(grip: Grip, pitch: Pitch) {
   release(grip)
   was_down = @held.has(pitch)
   @grips[grip] = pitch
-  if not was_down { Speaker.press(pitch) }
+  if was_down { return }
+  Speaker.press(pitch)
+  wait_for_pause.stop()
+  @current.press(pitch, now())
 }
 
 pub fn release(grip: Grip) {
   pitch = @grips.swap_remove(grip) else return
-  if not @held.has(pitch) { Speaker.release(pitch) }
+  if @held.has(pitch) { return }
+  Speaker.release(pitch)
+  @current.release(pitch, now())
+  if @grips.is_empty() { wait_for_pause() }
+}
+
+pub fn release_all() {
+  for grip in @grips.keys() { release(grip) }
+}
+
+fn now() -> Int { (Clock.monotonic() - @opened_at).ms() }
+
+action wait_for_pause() {
+  restart if running
+
+  await sleep(pause)
+  notes = @current.notes(now())
+  @current = Take()
+
+  // A single note has no pair in it for the mirror to borrow.
+  if notes.size > 1 { _ = library.keep(notes) }
 }
 
 // A key that's let go in another window is never reported.
 task release_on_leaving {
   loop {
     await Window.wait_for(["blur"])
-    for grip in @grips.keys() { release(grip) }
+    release_all()
   }
 }

@@ -1,0 +1,18 @@
+// The kept phrases, as they're saved in this browser.
+import storage
+import ./memory { Memory }
+import ./notes { Note, Phrase }
+
+live saved = storage.slot("phrases", Memory())
+
+pub live phrases = @saved.value.phrases
+
+pub fn keep(notes: List<Note>) -> Int { @saved.change(it => it.keep(notes)) }
+
+pub fn set_favored(number: Int, is_favored: Bool) {
+  @saved.change(it => it.set_favored(number, is_favored))
+}
+
+pub fn erase(number: Int) { @saved.change(it => it.erase(number)) }
+
+pub fn restore(phrase: Phrase) { @saved.change(it => it.restore(phrase)) }

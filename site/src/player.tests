@@ -1,0 +1,33 @@
+// Helpers for page tests, which play tunes that are written as in tunes.tests.
+import json
+import test_tabs { BrowserTab, css, open_blank_tab, wait }
+import ./memory { Memory }
+import ./tunes { pitches, tune }
+
+// Each note lasts 200 ms, and the next begins 100 ms later. This returns as the last key comes up.
+pub fn play(tab: BrowserTab, letters: Str) {
+  for i, pitch in pitches(letters) {
+    if i > 0 { wait(100ms) }
+    key = "awsedftgyhujkolp;'"[pitch - 60..pitch - 59]
+    tab.key_down(key)
+    wait(200ms)
+    tab.key_up(key)
+  }
+}
+
+// Opens the page with these phrases already kept, numbered from 1.
+pub fn open_with(tunes: [Str]) -> BrowserTab {
+  var memory = Memory()
+  for letters in tunes { _ = memory.keep(tune(letters)) }
+  tab = open_blank_tab()
+  tab.store(:local, "phrases", json.encode(memory))
+  tab.visit("/")
+  tab
+}
+
+// The numbers of the phrases on the shelf.
+pub fn shelved(tab: BrowserTab) -> Text { tab.texts(css(".shelf .listen")).join(" ") }
+
+pub fn notes_of(tab: BrowserTab, number: Int) -> Text {
+  tab.name_of(css(".shelf [aria-label='Phrase {number}'] .roll"))
+}

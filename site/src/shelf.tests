@@ -1,0 +1,59 @@
+import test_tabs { css, open_tab, wait }
+import ./player { notes_of, open_with, play, shelved }
+import ./listener { Listener }
+import ./speaker { Speaker }
+
+with test_tabs, Speaker = Listener {}
+
+test "a pause ends a phrase, which is still there after a reload" {
+  tab = open_tab("/")
+  expect tab.is_visible("The phrases that you play will gather here.")
+  play(tab, "CD")
+  wait(1100ms)
+  play(tab, "E")
+  expect shelved(tab) == ""
+  wait(1300ms)
+  play(tab, "GA")
+  wait(1300ms)
+  tab.reload()
+  expect shelved(tab) == "1 2"
+  expect notes_of(tab, 1) == "C4 D4 E4" and notes_of(tab, 2) == "G4 A4"
+}
+
+test "it isn't a pause while any key is down" {
+  tab = open_tab("/")
+  tab.key_down("a")
+  play(tab, "EG")
+  wait(3s)
+  expect shelved(tab) == ""
+  tab.key_up("a")
+  wait(1300ms)
+  expect notes_of(tab, 1) == "C4 E4 G4"
+}
+
+test "a single note isn't kept" {
+  tab = open_tab("/")
+  play(tab, "C")
+  wait(2s)
+  expect shelved(tab) == ""
+}
+
+test "favoring is saved, and can be taken back" {
+  tab = open_with(["CD", "EF"])
+  tab.click("Favor phrase 2")
+  tab.reload()
+  expect tab.attribute("Favor phrase 1", "aria-pressed") == "false"
+  expect tab.attribute("Favor phrase 2", "aria-pressed") == "true"
+  tab.click("Favor phrase 2")
+  expect tab.attribute("Favor phrase 2", "aria-pressed") == "false"
+}
+
+test "an erased phrase leaves storage at once, and Undo brings it back" {
+  tab = open_with(["CD", "EF", "GA"])
+  expect (tab.stored(:local, "phrases") else "").contains(`"pitch":65`)
+  tab.click("Erase phrase 2")
+  expect shelved(tab) == "1 3" and tab.stored_keys(:local) == ["phrases"]
+  expect not (tab.stored(:local, "phrases") else "").contains(`"pitch":65`)
+  tab.click("Undo")
+  expect shelved(tab) == "1 2 3" and notes_of(tab, 2) == "E4 F4"
+}

@@ -1,0 +1,26 @@
+// Lays notes out in time, to be played or drawn. Times are in milliseconds.
+import ./notes { Note, Pitch }
+
+pub data Cue { pitch: Pitch, start: Int, end: Int }
+
+// The first note comes at `from`, whatever its gap was in the phrase that it came from.
+pub fn cues(notes: [Note], from: Int) -> List<Cue> {
+  var laid_out = List<Cue>(), start = from
+  for i, note in notes {
+    if i > 0 { start += note.gap }
+    laid_out.push(Cue { pitch: note.pitch, start, end: start + note.hold })
+  }
+
+  laid_out
+}
+
+// When the last key is let go, which needn't be the last one that was pressed.
+pub fn end_of(laid_out: [Cue]) -> Int { laid_out.map(cue => cue.end).max() else 0 }
+
+test "a long note can outlast the one after it" {
+  laid_out =
+    cues([Note { pitch: 60, gap: 700, hold: 900 }, Note { pitch: 64, gap: 200, hold: 50 }], 1000)
+  expect laid_out
+    == [Cue { pitch: 60, start: 1000, end: 1900 }, Cue { pitch: 64, start: 1200, end: 1250 }]
+  expect end_of(laid_out) == 1900
+}
