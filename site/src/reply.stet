@@ -104,7 +104,8 @@ pub fn compose(phrases: [Phrase], call: [Pitch], reach: Reach, seed: Int) -> Rep
     invariant if notes.size > 0 { has_pair(phrases, call[call.size - 1], notes[0].note.pitch) }
 
     context = context_after(call, notes, reach)
-    borrowed = borrow(phrases, context, edit rng) else return Reply { notes, ending: :stuck }
+    borrowed = borrow(phrases, context, notes.last()?.found, edit rng)
+      else return Reply { notes, ending: :stuck }
     spec before = notes
     notes.push(borrowed)
     prove every i in 0..=before.size { notes[..i] == before[..i] }
@@ -130,7 +131,12 @@ fn ends_its_phrase(phrases: [Phrase], found: Match) -> Bool {
 }
 
 // Draws one of the longest matches, and takes the note that follows it.
-fn borrow(phrases: [Phrase], context: [Pitch], edit rng: random.Rng) -> Borrowed? {
+fn borrow(
+  phrases: [Phrase],
+  context: [Pitch],
+  previous: Match?,
+  edit rng: random.Rng,
+) -> Borrowed? {
   claim match result {
     some(borrowed) =>
       is_true_to_source(phrases, borrowed) and is_longest_match(phrases, context, borrowed.found)
@@ -144,7 +150,18 @@ fn borrow(phrases: [Phrase], context: [Pitch], edit rng: random.Rng) -> Borrowed
   matches = longest_matches(phrases, context)
   if matches.is_empty() { return none }
   weights = matches.map(it => if phrases[it.phrase].is_favored { F64(favor_weight) } else { 1.0 })
-  found = matches[rng.weighted(weights) else panic("every weight is positive")]
-  phrase = phrases[found.phrase]
-  Borrowed { note: phrase.notes[found.next], source: phrase.number, found }
+  drawn = matches[rng.weighted(weights) else panic("every weight is positive")]
+
+  // While phrases agree on the next pitch, hopping between them would only jumble their rhythms.
+  pitch = note_at(phrases, drawn).pitch
+  found = matches.first_where(it => runs_on(previous, it) and note_at(phrases, it).pitch == pitch)
+    else drawn
+  Borrowed { note: note_at(phrases, found), source: phrases[found.phrase].number, found }
+}
+
+fn note_at(phrases: [Phrase], found: Match) -> Note { phrases[found.phrase].notes[found.next] }
+
+// Whether this is simply the next note of the same phrase, and so isn't a splice.
+pub fn runs_on(previous: Match?, found: Match) -> Bool {
+  previous is some(it) and it.phrase == found.phrase and it.next + 1 == found.next
 }

@@ -36,6 +36,13 @@ test "it splices wherever phrases share as many notes as are within reach" {
   expect replies(["CDEFGAB", "cDEFGAd"], "CD", :all) == ["EFGAB"]
 }
 
+test "it doesn't hop between phrases while they agree" {
+  for seed in 0..50 {
+    reply = compose(phrases_of(["CDEFGAB", "CDEFGAB"]), pitches("C"), :two, seed)
+    expect reply.notes.size == 6 and reply.notes.all(it => it.source == reply.notes[0].source)
+  }
+}
+
 test "a tune that could go round forever rests where its phrase ends" {
   reply = compose(phrases_of(["CDEFGC"]), pitches("C"), :three, 1)
   expect played(reply) == "DEFGCDEFGCDEFGC" and reply.ending == :rested
