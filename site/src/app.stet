@@ -1,16 +1,23 @@
 import widgets/toasts
 import widgets/tooltips
 import ./keyboard { Keyboard }
+import ./mirror
 import ./shelf { Shelf }
+import ./status { Status }
 import ./speaker { Speaker }
 import ./synth { Synth }
 
 with Speaker = Synth {}
 
 view Page() {
-  <main class="dark" on.keydown={keyboard.key_down(event)} on.keyup={keyboard.key_up(event)}>
+  <main
+    class="dark"
+    on.keydown={if event.key == "Escape" { mirror.interrupt() } else { keyboard.key_down(event) }}
+    on.keyup={keyboard.key_up(event)}
+  >
     <header><h1>"The Mirror Plays On"</h1></header>
     <Shelf/>
+    <Status/>
     <Keyboard/>
     <toasts.ToastList/>
     <tooltips.Tooltips/>

@@ -4,6 +4,7 @@ import widgets/toasts
 import ./library
 import ./notes { Phrase, pitch_name }
 import ./roll
+import ./session
 
 action erase(phrase: Phrase) {
   overlap if running
@@ -20,7 +21,14 @@ pub view Card(phrase: Phrase) {
 
   <article class="phrase" aria-label="Phrase {phrase.number}" style.--hue={roll.hue(phrase.number)}>
     <div class="buttons">
-      <span class="listen">"{phrase.number}"</span>
+      <button
+        class="plain listen"
+        aria-label="Play phrase {phrase.number}"
+        data-tip="Hear it, and a reply"
+        on.click={session.replay(phrase)}
+      >
+        "{phrase.number}" <Icon name={icons.play}/>
+      </button>
       <button
         class="plain favor"
         aria-label="Favor phrase {phrase.number}"

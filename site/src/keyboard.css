@@ -44,6 +44,15 @@
   color: #3d2f12;
 }
 
+/* A dot marks each key that the mirror could carry on from. */
+.key.known::before {
+  content: "";
+  width: 7px;
+  height: 7px;
+  border-radius: 50%;
+  background: #7387e6;
+}
+
 /* The letters mean nothing without a computer's keyboard. */
 @media (pointer: coarse) and (max-width: 700px) {
   .key span { visibility: hidden }

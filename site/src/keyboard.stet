@@ -1,5 +1,7 @@
 // The player's keyboard, for the mouse, for fingers and for the computer's keys.
 import ./keys { Key }
+import ./library
+import ./matching
 import ./notes { pitch_name }
 import ./session
 
@@ -49,10 +51,13 @@ pub view Keyboard() {
 }
 
 view PianoKey(piano_key: Key) {
+  live is_known = matching.can_continue_from(library.phrases, piano_key.pitch)
+
   <div
     class="key"
     class.black={piano_key.is_black}
     class.down={session.held.has(piano_key.pitch)}
+    class.known={@is_known}
     role="img"
     aria-label={pitch_name(piano_key.pitch)}
     style.left="{piano_key.left() / keys.width * 100.0}%"

@@ -1,9 +1,11 @@
 // The kept phrases, as they're saved in this browser.
 import storage
 import ./memory { Memory }
+import ./mirror
 import ./notes { Note, Phrase }
 
-live saved = storage.slot("phrases", Memory())
+// Another tab may have erased a phrase that this one is in the middle of borrowing.
+live saved = storage.slot("phrases", Memory(), on.outside_change: mirror.forget())
 
 pub live phrases = @saved.value.phrases
 
@@ -13,6 +15,9 @@ pub fn set_favored(number: Int, is_favored: Bool) {
   @saved.change(it => it.set_favored(number, is_favored))
 }
 
-pub fn erase(number: Int) { @saved.change(it => it.erase(number)) }
+pub fn erase(number: Int) {
+  mirror.forget()
+  @saved.change(it => it.erase(number))
+}
 
 pub fn restore(phrase: Phrase) { @saved.change(it => it.restore(phrase)) }

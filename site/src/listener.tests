@@ -2,14 +2,23 @@
 import ./notes { Pitch, pitch_name }
 import ./speaker { Speaker, Voice }
 
-pub data Listener { heard: List<Text> = [] }
+pub data Mirrored { name: Text, start: MonotonicTime, hold: Int }
+pub data Listener { heard: List<Text> = [], mirrored: List<Mirrored> = [] }
 
 pub Listener is Speaker {
   fn press(edit self, pitch: Pitch) { @heard.push("press {pitch_name(pitch)}") }
   fn release(edit self, pitch: Pitch) { @heard.push("release {pitch_name(pitch)}") }
   fn hush(edit self) { @heard.push("hush") }
 
-  fn play(edit self, voice: Voice, pitch: Pitch, _delay: Int, _hold: Int) {
+  fn play(edit self, voice: Voice, pitch: Pitch, delay: Int, hold: Int) {
+    start = Clock.monotonic() + Duration.from_ms(delay)
+    if voice == :mirror {
+      @mirrored.push(Mirrored { name: pitch_name(pitch), start, hold })
+    }
+
     @heard.push("{voice.name} {pitch_name(pitch)}")
   }
 }
+
+// The notes that the mirror has played.
+pub fn Listener.reply(self) -> Text { @mirrored.map(it => it.name).join(" ") }

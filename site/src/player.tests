@@ -31,3 +31,5 @@ pub fn shelved(tab: BrowserTab) -> Text { tab.texts(css(".shelf .listen")).join(
 pub fn notes_of(tab: BrowserTab, number: Int) -> Text {
   tab.name_of(css(".shelf [aria-label='Phrase {number}'] .roll"))
 }
+
+pub fn caption(tab: BrowserTab) -> Text { tab.texts(css(".caption")).join("") }

@@ -1,13 +1,14 @@
 // What the player is doing at the keyboard.
 import ./library
-import ./notes { Pitch }
+import ./mirror
+import ./notes { Note, Phrase, Pitch }
 import ./recording { Take }
 import ./speaker { Speaker }
 
 // What holds a key down: one of the computer's keys, or a finger or the mouse.
 pub type Grip = typed(code: Text) | pointer(id: Int)
 
-const pause = 1200ms
+const pause = 1200
 
 var grips = Map<Grip, Pitch>()
 
@@ -15,6 +16,7 @@ var current = Take()
 var opened_at = Clock.monotonic()
 
 pub live held = @grips.values()
+pub live is_recording = not @current.is_empty()
 
 // A pointer that slides to another key lets go of the one that it had.
 pub fn press(grip: Grip, pitch: Pitch) {
@@ -23,6 +25,7 @@ pub fn press(grip: Grip, pitch: Pitch) {
   was_down = @held.has(pitch)
   @grips[grip] = pitch
   if was_down { return }
+  mirror.forget()
   Speaker.press(pitch)
   wait_for_pause.stop()
   @current.press(pitch, now())
@@ -45,12 +48,26 @@ fn now() -> Int { (Clock.monotonic() - @opened_at).ms() }
 action wait_for_pause() {
   restart if running
 
-  await sleep(pause)
+  await sleep(Duration.from_ms(pause))
+  (notes, number) = end_phrase()
+  mirror.answer(notes, number, pause)
+}
+
+// Whatever she was in the middle of playing is kept first, though it gets no reply.
+pub fn replay(phrase: Phrase) {
+  release_all()
+  wait_for_pause.stop()
+  _ = end_phrase()
+  mirror.replay(phrase)
+}
+
+// Returns the phrase's notes, and its number if it's kept. A single note has no pair in it for the
+// mirror to borrow, so that's answered but not kept.
+fn end_phrase() -> (List<Note>, Int?) {
   notes = @current.notes(now())
   @current = Take()
-
-  // A single note has no pair in it for the mirror to borrow.
-  if notes.size > 1 { _ = library.keep(notes) }
+  number: Int? = if notes.size > 1 { library.keep(notes) } else { none }
+  (notes, number)
 }
 
 // A key that's let go in another window is never reported.

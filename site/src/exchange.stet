@@ -1,0 +1,39 @@
+// A call and the mirror's reply to it, laid out on one timeline.
+import ./notes { Note }
+import ./reply { Borrowed, Reply, runs_on }
+import ./timeline { Cue }
+
+// `call_number` is none if the call wasn't kept. `answer` has a cue for each note of the reply.
+pub type Exchange {
+  pub readonly call: List<Cue>,
+  pub readonly call_number: Int?,
+  pub readonly reply: Reply,
+  pub readonly answer: List<Cue>,
+  pub readonly answer_start: Int,
+  pub readonly end: Int,
+}
+
+pub fn Exchange.new(
+  call_notes: [Note],
+  call_number: Int?,
+  take reply: Reply,
+  pause: Int,
+) -> Exchange {
+  call = timeline.cues(call_notes, 0)
+  answer_start = timeline.end_of(call) + pause
+  answer = timeline.cues(reply.notes.map(it => it.note), answer_start)
+  end = max(answer_start, timeline.end_of(answer))
+  Exchange { call, call_number, reply, answer, answer_start, end }
+}
+
+// The notes of the reply that have begun by this time.
+pub fn Exchange.sounded(self, time: Int) -> List<Borrowed> {
+  @reply.notes.first_items(@answer.count(cue => cue.start <= time)).list()
+}
+
+// The positions of the notes at which the mirror takes up a passage: its first, and each splice.
+pub fn passage_starts(notes: [Borrowed]) -> List<Int> {
+  List
+    .filled_by(notes.size, i => i)
+    .filter(i => i == 0 or not runs_on(notes[i - 1].found, notes[i].found))
+}

@@ -1,0 +1,85 @@
+// What the mirror is playing, or last played.
+import ./exchange { Exchange }
+import ./library
+import ./notes { Note, Phrase }
+import ./reply
+import ./speaker { Speaker, Voice }
+import ./timeline { Cue }
+
+// Notes go to the speaker this many milliseconds early, so that a late timer can't upset the
+// rhythm.
+const lookahead = 80
+
+// The gap between a replayed phrase and the reply to it.
+const breath = 500
+
+pub var latest: Exchange? = none
+
+// How far the latest exchange has got, in milliseconds since its call began.
+pub var playhead = 0
+var began_at = Clock.monotonic()
+
+pub live is_playing = perform.running
+
+// Answers a call that the player finished `pause` milliseconds ago.
+pub fn answer(call: [Note], number: Int?, pause: Int) {
+  exchange = prepare(call, number, pause)
+  perform(exchange, exchange.answer_start)
+}
+
+// Plays a kept phrase again, and then answers it.
+pub fn replay(phrase: Phrase) { perform(prepare(phrase.notes, phrase.number, breath), 0) }
+
+fn prepare(call: [Note], number: Int?, pause: Int) -> Exchange {
+  interrupt()
+  pitches = call.map(note => note.pitch)
+  composed = reply.compose(library.phrases, pitches, :three, Random.below(1_000_000_000))
+  Exchange(call, number, composed, pause)
+}
+
+pub fn interrupt() {
+  if not perform.running { return }
+  perform.stop()
+  Speaker.hush()
+}
+
+// A reply that was composed before an erasure may have the erased phrase in it, so it has to go.
+pub fn forget() {
+  interrupt()
+  @latest = none
+}
+
+fn elapsed() -> Int { (Clock.monotonic() - @began_at).ms() }
+
+action perform(exchange: Exchange, from: Int) {
+  restart if running
+
+  @latest = exchange
+  @playhead = from
+  @began_at = Clock.monotonic() - Duration.from_ms(from)
+  if from < exchange.answer_start { await sound(exchange.call, :player) }
+  await sound(exchange.answer, :mirror)
+  await wait_until(exchange.end)
+  @playhead = exchange.end
+}
+
+fn sound(cues: List<Cue>, voice: Voice) {
+  for cue in cues {
+    await wait_until(cue.start - lookahead)
+    Speaker.play(voice, cue.pitch, max(cue.start - elapsed(), 0), cue.end - cue.start)
+  }
+}
+
+fn wait_until(time: Int) {
+  left = time - elapsed()
+  if left > 0 { await sleep(Duration.from_ms(left)) }
+}
+
+task move_playhead {
+  run while perform.running
+
+  loop {
+    _ = await Window.next_frame()
+    @playhead = elapsed()
+  }
+}

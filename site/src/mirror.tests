@@ -1,0 +1,115 @@
+import test_tabs { css, open_tab, wait }
+import ./listener { Listener }
+import ./player { caption, notes_of, open_with, play, shelved }
+import ./speaker { Speaker }
+
+with test_tabs, Speaker = Listener {}
+
+// To the call "CD", these two give E and F from the first, and then G and B from the second.
+const tunes: List<Str> = ["CDEF", "AEFGB"]
+
+test "at a pause the mirror carries on, and says where each passage is from" {
+  tab = open_with(tunes)
+  play(tab, "CD")
+  wait(1100ms)
+  expect Speaker.reply() == "" and caption(tab) == "The mirror is listening…"
+  wait(500ms)
+  expect caption(tab) == "Your last 2 notes are in phrase 1, so the mirror carries on from there."
+  wait(600ms)
+  expect caption(tab) == "It splices into phrase 2, after 2 shared notes."
+  wait(5s)
+  expect Speaker.reply() == "E4 F4 G4 B4"
+  expect caption(tab)
+    == "The mirror borrowed from phrases 1 and 2. It stopped at B4, since it knows nothing that follows."
+  expect shelved(tab) == "1 2 3" and notes_of(tab, 3) == "C4 D4"
+}
+
+test "the reply has the rhythm that she played" {
+  tab = open_tab("/")
+  for (key, hold, rest) in [
+    ("a", 100ms, 100ms),
+    ("s", 400ms, 200ms),
+    ("d", 100ms, 50ms),
+    ("f", 700ms, 2s),
+  ] {
+    tab.key_down(key)
+    wait(hold)
+    tab.key_up(key)
+    wait(rest)
+  }
+
+  play(tab, "C")
+
+  // The listener reads the test's clock, which keeps up with the page's only over short waits.
+  for _ in 0..250 { wait(10ms) }
+  notes = Speaker.mirrored
+  expect notes.map(it => (it.name, (it.start - notes[0].start).ms(), it.hold)) == [
+    ("D4", 0, 400),
+    ("E4", 600, 100),
+    ("F4", 750, 700),
+  ]
+}
+
+test "with no match the mirror is silent, and dots show where it could go on from" {
+  tab = open_tab("/")
+  play(tab, "CDE")
+  wait(5s)
+  expect Speaker.reply() == ""
+  expect caption(tab)
+    == "The mirror doesn't know what follows E4 yet. Play a few notes, and end on a key with a dot."
+  expect tab.texts(css(".key.known")) == ["A", "S"]
+  tab.click("Erase phrase 1")
+  expect tab.count(css(".key.known")) == 0
+}
+
+test "a reply can be cut short by a note, Escape, Stop, an erasure, or an erasure in another tab" {
+  tab = open_with(tunes)
+  other = open_tab("/")
+  play(tab, "CD")
+  wait(1600ms)
+  match each("note", "escape", "stop", "erase", "other tab") {
+    "note" => tab.key_down("k")
+    "escape" => tab.press("escape")
+    "stop" => tab.click("Stop")
+    "erase" => tab.click("Erase phrase 2")
+    else => other.click("Erase phrase 2")
+  }
+
+  wait(5s)
+  expect Speaker.reply() == "E4 F4" and Speaker.heard.has("hush") and not tab.is_visible("Stop")
+}
+
+test "a stopped reply credits only what was heard" {
+  tab = open_with(tunes)
+  play(tab, "CD")
+  wait(1600ms)
+  tab.click("Stop")
+  wait(5s)
+  expect caption(tab) == "The mirror borrowed from phrase 1. Your turn."
+}
+
+test "a phrase that's erased during the pause isn't in the reply" {
+  tab = open_with(tunes)
+  play(tab, "CD")
+  tab.click("Erase phrase 2")
+  wait(5s)
+  expect Speaker.reply() == "E4 F4"
+}
+
+test "a kept phrase can be played again for a reply, and isn't kept twice" {
+  tab = open_with(tunes)
+  tab.click("Play phrase 1")
+  wait(5s)
+  expect Speaker.heard
+    == ["player C4", "player D4", "player E4", "player F4", "mirror G4", "mirror B4"]
+  expect shelved(tab) == "1 2"
+}
+
+test "playing a kept phrase in the middle of a new one keeps both, and answers only the first" {
+  tab = open_with(tunes)
+  play(tab, "CD")
+  tab.click("Play phrase 1")
+  tab.click("Play phrase 1")
+  wait(5s)
+  expect Speaker.reply() == "G4 B4" and shelved(tab) == "1 2 3"
+}
