@@ -17,10 +17,12 @@ body { background: var(--night) }
 main {
   display: flex;
   flex-direction: column;
+  max-width: 1400px;
   min-height: 100dvh;
+  margin-inline: auto;
   padding-bottom: 14px;
   outline: none;
-  background: radial-gradient(70% 55% at 50% 70%, #1a1e3a, transparent), var(--night);
+  background: radial-gradient(50% 60% at 50% 72%, #1a1e3a, transparent), var(--night);
 }
 
 main > header {

@@ -1,6 +1,7 @@
 import widgets/toasts
 import widgets/tooltips
 import ./keyboard { Keyboard }
+import ./loom { Loom }
 import ./mirror
 import ./shelf { Shelf }
 import ./status { Status }
@@ -17,6 +18,7 @@ view Page() {
   >
     <header><h1>"The Mirror Plays On"</h1></header>
     <Shelf/>
+    <Loom/>
     <Status/>
     <Keyboard/>
     <toasts.ToastList/>

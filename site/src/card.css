@@ -16,6 +16,11 @@
   transition: border-color 0.25s, box-shadow 0.25s;
 }
 
+.lending::before {
+  border-color: var(--tint);
+  box-shadow: 0 0 22px oklch(0.8 0.13 var(--hue) / 0.35);
+}
+
 .buttons {
   position: relative;
   display: flex;
@@ -53,7 +58,10 @@ button:hover { background: #fff1; color: #fff }
 }
 
 line { stroke: var(--tint); stroke-linecap: round; vector-effect: non-scaling-stroke }
-.dash { stroke-width: 4 }
+.dash { stroke-width: 4; opacity: 0.7 }
+.dash.lent { stroke-width: 5; opacity: 1 }
+.matched { stroke-width: 12; opacity: 0.3 }
+.thread { stroke-width: 1.2; stroke-linecap: butt; opacity: 0.5 }
 
 @media (max-width: 700px) {
   button { gap: 0; padding: 0 2px }

@@ -2,6 +2,7 @@
 import icons { Icon }
 import widgets/toasts
 import ./library
+import ./mirror
 import ./notes { Phrase, pitch_name }
 import ./roll
 import ./session
@@ -15,11 +16,25 @@ action erase(phrase: Phrase) {
   }
 }
 
+// Whether this is one of the notes by which the mirror recognized the call.
+fn is_matched(number: Int, note: Int) -> Bool {
+  opening = mirror.sounded.first() else return false
+  opening.source == number
+    and opening.found.next - opening.found.length <= note < opening.found.next
+}
+
 pub view Card(phrase: Phrase) {
   live dashes = roll.dashes(phrase.notes)
+  live lent = mirror.sounded.filter(it => it.source == phrase.number).map(it => it.found.next)
+  live is_lending = mirror.is_playing and mirror.sounded.last()?.source == phrase.number
   live names = phrase.notes.map(note => pitch_name(note.pitch)).join(" ")
 
-  <article class="phrase" aria-label="Phrase {phrase.number}" style.--hue={roll.hue(phrase.number)}>
+  <article
+    class="phrase"
+    class.lending={@is_lending}
+    aria-label="Phrase {phrase.number}"
+    style.--hue={roll.hue(phrase.number)}
+  >
     <div class="buttons">
       <button
         class="plain listen"
@@ -57,7 +72,20 @@ pub view Card(phrase: Phrase) {
       aria-label={@names}
     >
       for i, dash in @dashes key i {
-        <line class="dash" x1={dash.left} x2={dash.right} y1={dash.y} y2={dash.y}/>
+        if is_matched(phrase.number, i) {
+          <line class="matched" x1={dash.left} x2={dash.right} y1={dash.y} y2={dash.y}/>
+        }
+        if @lent.has(i) {
+          <line class="thread" x1={dash.left} x2={dash.left} y1={dash.y} y2="100"/>
+        }
+        <line
+          class="dash"
+          class.lent={@lent.has(i)}
+          x1={dash.left}
+          x2={dash.right}
+          y1={dash.y}
+          y2={dash.y}
+        />
       }
     </svg>
   </article>

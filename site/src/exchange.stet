@@ -31,6 +31,15 @@ pub fn Exchange.sounded(self, time: Int) -> List<Borrowed> {
   @reply.notes.first_items(@answer.count(cue => cue.start <= time)).list()
 }
 
+// The phrases in this exchange, most needed first: the call, the sources that have been heard, from
+// the latest back, and then those that are still to come.
+pub fn Exchange.numbers_by_need(self, sounded_count: Size) -> List<Int> {
+  sources = @reply.notes.map(it => it.source)
+  var numbers = sources.first_items(sounded_count).reversed() + sources
+  if @call_number is some(number) { numbers.insert(0, number) }
+  numbers
+}
+
 // The positions of the notes at which the mirror takes up a passage: its first, and each splice.
 pub fn passage_starts(notes: [Borrowed]) -> List<Int> {
   List

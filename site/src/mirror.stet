@@ -20,6 +20,7 @@ pub var playhead = 0
 var began_at = Clock.monotonic()
 
 pub live is_playing = perform.running
+pub live sounded = @latest?.sounded(@playhead) else []
 
 // Answers a call that the player finished `pause` milliseconds ago.
 pub fn answer(call: [Note], number: Int?, pause: Int) {

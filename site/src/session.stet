@@ -4,19 +4,24 @@ import ./mirror
 import ./notes { Note, Phrase, Pitch }
 import ./recording { Take }
 import ./speaker { Speaker }
+import ./timeline
 
 // What holds a key down: one of the computer's keys, or a finger or the mouse.
 pub type Grip = typed(code: Text) | pointer(id: Int)
 
-const pause = 1200
+pub const pause = 1200
 
 var grips = Map<Grip, Pitch>()
 
 var current = Take()
 var opened_at = Clock.monotonic()
 
+// The time of the latest frame, up to which a held note is drawn.
+var drawn_at = 0
+
 pub live held = @grips.values()
 pub live is_recording = not @current.is_empty()
+pub live recorded = timeline.cues(@current.notes(@drawn_at), 0)
 
 // A pointer that slides to another key lets go of the one that it had.
 pub fn press(grip: Grip, pitch: Pitch) {
@@ -68,6 +73,15 @@ fn end_phrase() -> (List<Note>, Int?) {
   @current = Take()
   number: Int? = if notes.size > 1 { library.keep(notes) } else { none }
   (notes, number)
+}
+
+task grow_held_notes {
+  run while not @grips.is_empty()
+
+  loop {
+    @drawn_at = now()
+    _ = await Window.next_frame()
+  }
 }
 
 // A key that's let go in another window is never reported.

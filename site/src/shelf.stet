@@ -1,11 +1,12 @@
 // The row of phrases along the top.
 import ./card { Card }
 import ./library
+import ./stage
 
 pub view Shelf() {
   <section class="shelf" aria-label="Your phrases" tabindex="-1">
-    for phrase in library.phrases {
-      <div style.width="16%"><Card phrase={phrase}/></div>
+    for phrase in stage.shelf.phrases {
+      <div style.width="{stage.shelf.slot}%"><Card phrase={phrase}/></div>
     }
     if library.phrases.is_empty() { <p>"The phrases that you play will gather here."</p> }
   </section>

@@ -1,0 +1,84 @@
+// The ribbon of the latest call and reply, with a thread from each borrowed note up to its source.
+import ./exchange { Exchange, passage_starts }
+import ./mirror
+import ./ribbon { Ribbon }
+import ./roll { Dash }
+import ./session
+import ./stage
+import ./timeline { Cue }
+
+live call = mirror.latest?.call else session.recorded
+live time = if mirror.latest is none { timeline.end_of(@call) } else { mirror.playhead }
+
+// Leaving room for the pause keeps the ribbon from jumping when the reply begins.
+live pause_end = mirror.latest?.answer_start else (@time + session.pause)
+live view_of_time = Ribbon.reaching(max(@time, @pause_end), stage.width)
+
+pub view Loom() {
+  <section class="loom" aria-label="The latest call and its reply">
+    <svg viewBox="0 0 100 100" preserveAspectRatio="none" aria-hidden="true">
+      if not @call.is_empty() { <Staff/> }
+      if mirror.latest is some(exchange) { <Answer exchange={exchange}/> }
+      for i, cue in @call key i {
+        if cue.start <= @time {
+          <Stroke class="called" dash={@view_of_time.dash(cue, @time)}/>
+        }
+      }
+    </svg>
+    if mirror.latest is some(exchange) { <Labels exchange={exchange}/> }
+  </section>
+}
+
+// These are the lines of the treble staff: E, G, B, D and F.
+view Staff() {
+  for pitch in [64, 67, 71, 74, 77] {
+    <Stroke class="staff" dash={Dash { left: 0.0, right: 100.0, y: ribbon.y_of(pitch) }}/>
+  }
+}
+
+view Stroke(dash: Dash, ...line) {
+  <line x1={dash.left} x2={dash.right} y1={dash.y} y2={dash.y} .../>
+}
+
+view Answer(exchange: Exchange) {
+  if mirror.sounded.first() is some(opening) {
+    <g style.--hue={roll.hue(opening.source)}>
+      for i, cue in exchange.call.last_items(opening.found.length) key i {
+        <Stroke class="matched" dash={@view_of_time.dash(cue, @time)}/>
+      }
+    </g>
+  }
+
+  for i, borrowed in mirror.sounded key i {
+    <Thread cue={exchange.answer[i]} source={borrowed.source} source_note={borrowed.found.next}/>
+  }
+}
+
+view Thread(cue: Cue, source: Int, source_note: Int) {
+  live dash = @view_of_time.dash(cue, @time)
+  live source_x = stage.shelf.x_of(source, source_note)
+
+  <g style.--hue={roll.hue(source)} class.sounding={mirror.is_playing and @time < cue.end}>
+    if @source_x is some(x) and @dash.left >= 0.0 {
+      <path class="thread" d={ribbon.thread(x, @dash)}/>
+    }
+    <Stroke class="borrowed" dash={@dash}/>
+  </g>
+}
+
+// Each passage is labeled with its phrase's number, for those who can't tell the colors apart.
+view Labels(exchange: Exchange) {
+  live starts = passage_starts(mirror.sounded)
+
+  <span class="label you" style.left="{@view_of_time.x_of(0)}%">"you"</span>
+  for start in @starts {
+    source = exchange.reply.notes[start].source
+    <span
+      class="label source"
+      style.left="{@view_of_time.x_of(exchange.answer[start].start)}%"
+      style.--hue={roll.hue(source)}
+    >
+      "{source}"
+    </span>
+  }
+}

@@ -1,0 +1,87 @@
+import test_tabs { BrowserTab, css, wait }
+import ./listener { Listener }
+import ./player { open_with, play, shelved }
+import ./speaker { Speaker }
+
+with test_tabs, Speaker = Listener {}
+
+// A thread's path is "M x 0 C … x y", in percentages of the loom. This gives both x's in pixels.
+fn thread_ends(tab: BrowserTab, nth: Int) -> (F64, F64) {
+  path =
+    tab.attribute(css(".loom g:nth-of-type({nth + 1}) .thread"), "d") else panic("it has no path")
+  numbers = path.words().list().filter_map(word => word.to_float())
+  loom = tab.bounding_box(css(".loom"))
+  (loom.x + numbers[0] * loom.width / 100.0, loom.x + numbers[6] * loom.width / 100.0)
+}
+
+// Where a line of a picture begins, in pixels.
+fn start_of(tab: BrowserTab, picture: Str, line: Str) -> F64 {
+  box = tab.bounding_box(css(picture))
+  percent = tab.attribute(css("{picture} {line}"), "x1")?.to_float() else panic("it has no x1")
+  box.x + percent * box.width / 100.0
+}
+
+test "each thread joins a note of the reply to the very note that it was borrowed from" {
+  tab = open_with(["CDEF", "cd", "AEFGB"])
+  tab.resize(each(390, 1280, 1900), 800)
+  play(tab, "CD")
+  wait(5s)
+  expect tab.count(css(".loom .thread")) == 4
+
+  // In phrase 1, E and F begin 600 and 900 ms into 1100. In phrase 3, G and B begin 900 and 1200
+  // ms into 1400. A phrase's notes take up the middle 74% of its card.
+  sources = [(1, 6.0 / 11.0), (1, 9.0 / 11.0), (3, 9.0 / 14.0), (3, 12.0 / 14.0)]
+  for i, (number, share) in sources {
+    card = tab.bounding_box(css("[aria-label='Phrase {number}'] .roll"))
+    (top, bottom) = thread_ends(tab, i + 1)
+    expect (top - (card.x + card.width * (0.13 + 0.74 * share))).abs() < 1.0
+    expect (bottom - start_of(tab, ".loom svg", "g:nth-of-type({i + 2}) .borrowed")).abs() < 1.0
+  }
+}
+
+test "notes appear as they sound, in their source's color and under its number" {
+  tab = open_with(["CDEF", "AEFGB"])
+  play(tab, "CD")
+  expect tab.count(css(".called")) == 2 and tab.count(css(".borrowed")) == 0
+  wait(1600ms)
+  expect tab.count(css(".borrowed")) == 2 and tab.texts(css(".source")) == ["1"]
+  expect tab.name_of(css(".lending")) == "Phrase 1"
+  wait(5s)
+  expect tab.texts(css(".source")) == ["1", "2"] and tab.count(css(".lending")) == 0
+  for (nth, number) in [(2, 1), (3, 1), (4, 2), (5, 2)] {
+    card = "[aria-label='Phrase {number}']"
+    expect tab.attribute(css(".loom g:nth-of-type({nth})"), "style")
+      == tab.attribute(css(card), "style")
+    expect tab.count(css("{card} .lent")) == 2
+  }
+}
+
+test "the matching passage is marked in the call and in its source" {
+  tab = open_with(["ACDEF"])
+  play(tab, "GCD")
+  wait(1300ms)
+  expect tab.count(css(".loom .matched")) == 2 and tab.count(css(".shelf .matched")) == 2
+
+  // The card's lines are A, and then a mark and a dash for each of C and D.
+  expect tab.count(css("[aria-label='Phrase 1'] .matched:is(:nth-of-type(2), :nth-of-type(4))"))
+    == 2
+  expect tab.attribute(css(".loom .matched:last-of-type"), "x1")
+    == tab.attribute(css(".called:last-of-type"), "x1")
+}
+
+test "an old phrase comes back to a full shelf when it's borrowed from" {
+  tab = open_with(["CDEG", "cd", "cd", "cd", "cd", "cd"])
+  tab.resize(390, 800)
+  expect shelved(tab) == "3 4 5 6"
+  play(tab, "CD")
+  wait(5s)
+  expect shelved(tab) == "1 5 6 7" and tab.count(css(".loom .thread")) == 2
+}
+
+test "an erasure takes the reply off the loom" {
+  tab = open_with(["CDEF", "AEFGB"])
+  play(tab, "CD")
+  wait(5s)
+  tab.click("Erase phrase 1")
+  expect tab.count(css(".thread")) == 0 and tab.count(css(".borrowed")) == 0
+}
