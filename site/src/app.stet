@@ -3,6 +3,7 @@ import widgets/tooltips
 import ./keyboard { Keyboard }
 import ./loom { Loom }
 import ./mirror
+import ./reflection { Reflection }
 import ./shelf { Shelf }
 import ./status { Status }
 import ./speaker { Speaker }
@@ -20,6 +21,7 @@ view Page() {
     <Shelf/>
     <Loom/>
     <Status/>
+    <Reflection/>
     <Keyboard/>
     <toasts.ToastList/>
     <tooltips.Tooltips/>

@@ -1,5 +1,5 @@
 // A call and the mirror's reply to it, laid out on one timeline.
-import ./notes { Note }
+import ./notes { Note, Pitch }
 import ./reply { Borrowed, Reply, runs_on }
 import ./timeline { Cue }
 
@@ -29,6 +29,11 @@ pub fn Exchange.new(
 // The notes of the reply that have begun by this time.
 pub fn Exchange.sounded(self, time: Int) -> List<Borrowed> {
   @reply.notes.first_items(@answer.count(cue => cue.start <= time)).list()
+}
+
+// Every pitch that has begun by this time, in the call or the reply.
+pub fn Exchange.pitches_by(self, time: Int) -> List<Pitch> {
+  (@call + @answer).filter(cue => cue.start <= time).map(cue => cue.pitch)
 }
 
 // The phrases in this exchange, most needed first: the call, the sources that have been heard, from

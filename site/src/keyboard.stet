@@ -56,7 +56,7 @@ view PianoKey(piano_key: Key) {
   <div
     class="key"
     class.black={piano_key.is_black}
-    class.down={session.held.has(piano_key.pitch)}
+    class.down={session.keys_down.has(piano_key.pitch)}
     class.known={@is_known}
     role="img"
     aria-label={pitch_name(piano_key.pitch)}

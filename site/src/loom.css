@@ -19,7 +19,7 @@ line, path { fill: none; stroke-linecap: round; vector-effect: non-scaling-strok
 
 .label {
   position: absolute;
-  bottom: -6px;
+  bottom: 0;
   min-width: 18px;
   margin-left: -9px;
   padding-inline: 4px;

@@ -1,7 +1,7 @@
 // What the mirror is playing, or last played.
 import ./exchange { Exchange }
 import ./library
-import ./notes { Note, Phrase }
+import ./notes { Note, Phrase, Pitch }
 import ./reply
 import ./speaker { Speaker, Voice }
 import ./timeline { Cue }
@@ -21,6 +21,14 @@ var began_at = Clock.monotonic()
 
 pub live is_playing = perform.running
 pub live sounded = @latest?.sounded(@playhead) else []
+
+// The keys that are down in a replayed call, and in the reply.
+pub live replayed_keys = keys_down_in(@latest?.call else [])
+pub live replying_keys = keys_down_in(@latest?.answer else [])
+
+fn keys_down_in(cues: [Cue]) -> List<Pitch> {
+  if @is_playing { timeline.held_at(cues, @playhead) } else { [] }
+}
 
 // Answers a call that the player finished `pause` milliseconds ago.
 pub fn answer(call: [Note], number: Int?, pause: Int) {

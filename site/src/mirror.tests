@@ -41,7 +41,8 @@ test "the reply has the rhythm that she played" {
   play(tab, "C")
 
   // The listener reads the test's clock, which keeps up with the page's only over short waits.
-  for _ in 0..2200 { wait(1ms) }
+  tab.set_frame_rate(100)
+  for _ in 0..220 { wait(10ms) }
   notes = Speaker.mirrored
   expect notes.map(it => (it.name, (it.start - notes[0].start).ms(), it.hold)) == [
     ("D4", 0, 400),

@@ -5,8 +5,8 @@ import ./roll { Dash }
 import ./timeline { Cue }
 
 const side_margin = 4.0
-const top = 42.0
-const bottom = 88.0
+const top = 36.0
+const bottom = 86.0
 
 // Room is left for this many milliseconds that are still to come.
 const headroom = 600
@@ -50,6 +50,6 @@ test "the ribbon shrinks, and then scrolls" {
 test "a note grows while it sounds" {
   ribbon = Ribbon { start: 1000, span: 9200 }
   cue = Cue { pitch: 77, start: 2000, end: 3000 }
-  expect ribbon.dash(cue, 2500) == Dash { left: 14.0, right: 19.0, y: 42.0 }
+  expect ribbon.dash(cue, 2500) == Dash { left: 14.0, right: 19.0, y: 36.0 }
   expect ribbon.dash(cue, 9000).right == 24.0
 }

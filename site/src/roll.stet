@@ -26,8 +26,10 @@ pub fn dashes(notes: [Note]) -> List<Dash> {
   })
 }
 
-// Each phrase is a golden angle round the color wheel from the last, which keeps neighbors apart.
-pub fn hue(number: Int) -> Int { (number.floor_mod(360) * 137 + 60) % 360 }
+// Neighbors are far apart on the color wheel, and none is the gold of the player's own notes.
+const hues: List<Int> = [195, 345, 140, 290, 40, 240, 120, 320, 170, 15, 265]
+
+pub fn hue(number: Int) -> Int { hues[(number - 1).floor_mod(hues.size)] }
 
 test "a phrase fills its card, with higher notes further up" {
   notes = [Note { pitch: 60, gap: 0, hold: 250 }, Note { pitch: 68, gap: 500, hold: 500 }]

@@ -19,7 +19,8 @@ var opened_at = Clock.monotonic()
 // The time of the latest frame, up to which a held note is drawn.
 var drawn_at = 0
 
-pub live held = @grips.values()
+live held = @grips.values()
+pub live keys_down = @held + mirror.replayed_keys
 pub live is_recording = not @current.is_empty()
 pub live recorded = timeline.cues(@current.notes(@drawn_at), 0)
 

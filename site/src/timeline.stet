@@ -17,10 +17,15 @@ pub fn cues(notes: [Note], from: Int) -> List<Cue> {
 // When the last key is let go, which needn't be the last one that was pressed.
 pub fn end_of(laid_out: [Cue]) -> Int { laid_out.map(cue => cue.end).max() else 0 }
 
+pub fn held_at(laid_out: [Cue], time: Int) -> List<Pitch> {
+  laid_out.filter(cue => cue.start <= time < cue.end).map(cue => cue.pitch)
+}
+
 test "a long note can outlast the one after it" {
   laid_out =
     cues([Note { pitch: 60, gap: 700, hold: 900 }, Note { pitch: 64, gap: 200, hold: 50 }], 1000)
   expect laid_out
     == [Cue { pitch: 60, start: 1000, end: 1900 }, Cue { pitch: 64, start: 1200, end: 1250 }]
   expect end_of(laid_out) == 1900
+  expect held_at(laid_out, 1200) == [60, 64] and held_at(laid_out, 1250) == [60]
 }
