@@ -40,3 +40,21 @@ h1 {
   letter-spacing: 0;
   white-space: nowrap;
 }
+
+/* The settings are under the instrument, or on either side of it if there's room. */
+.desk {
+  display: grid;
+  grid-template-columns: 1fr 1fr;
+  gap: 16px 4px;
+  justify-items: center;
+  width: var(--keyboard-width);
+  margin-inline: auto;
+}
+
+.instrument { grid-column: 1 / -1 }
+
+@media (min-width: 1000px) {
+  :root { --keyboard-width: min(100vw - 440px, 860px, 88dvh) }
+  .desk { grid-template-columns: 1fr auto 1fr; align-items: end; width: 100% }
+  .instrument { grid-area: 1 / 2 }
+}

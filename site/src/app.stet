@@ -4,6 +4,7 @@ import ./keyboard { Keyboard }
 import ./loom { Loom }
 import ./mirror
 import ./reflection { Reflection }
+import ./settings
 import ./shelf { Shelf }
 import ./status { Status }
 import ./speaker { Speaker }
@@ -21,8 +22,14 @@ view Page() {
     <Shelf/>
     <Loom/>
     <Status/>
-    <Reflection/>
-    <Keyboard/>
+    <div class="desk">
+      <div class="instrument">
+        <Reflection/>
+        <Keyboard/>
+      </div>
+      <settings.PauseChoice/>
+      <settings.ReachChoice/>
+    </div>
     <toasts.ToastList/>
     <tooltips.Tooltips/>
   </main>

@@ -59,7 +59,7 @@ pub fn pose(side: Side, played: [Pitch], held: [Pitch]) -> Pose {
   holding = held.filter(pitch => side_for(pitch) == side)
   home: Pitch = if side == :left { 64 } else { 72 }
   last = played.last_where(pitch => side_for(pitch) == side) else home
-  over: List<Pitch> = if holding.is_empty() { [last] } else { holding }
+  over: List<Pitch> = if holding.is_empty() { [last] } else { copy holding }
 
   x = over.sum(pitch => center(pitch) - finger_for(pitch).reach * side.direction()) / F64(over.size)
   is_leaning = over.any(pitch => is_black(pitch) or finger_for(pitch) is :thumb | :little)

@@ -4,6 +4,7 @@ import ./mirror
 import ./ribbon { Ribbon }
 import ./roll { Dash }
 import ./session
+import ./settings
 import ./stage
 import ./timeline { Cue }
 
@@ -11,7 +12,7 @@ live call = mirror.latest?.call else session.recorded
 live time = if mirror.latest is none { timeline.end_of(@call) } else { mirror.playhead }
 
 // Leaving room for the pause keeps the ribbon from jumping when the reply begins.
-live pause_end = mirror.latest?.answer_start else (@time + session.pause)
+live pause_end = mirror.latest?.answer_start else (@time + settings.pause)
 live view_of_time = Ribbon.reaching(max(@time, @pause_end), stage.width)
 
 pub view Loom() {

@@ -3,6 +3,7 @@ import ./exchange { Exchange }
 import ./library
 import ./notes { Note, Phrase, Pitch }
 import ./reply
+import ./settings
 import ./speaker { Speaker, Voice }
 import ./timeline { Cue }
 
@@ -42,7 +43,7 @@ pub fn replay(phrase: Phrase) { perform(prepare(phrase.notes, phrase.number, bre
 fn prepare(call: [Note], number: Int?, pause: Int) -> Exchange {
   interrupt()
   pitches = call.map(note => note.pitch)
-  composed = reply.compose(library.phrases, pitches, :three, Random.below(1_000_000_000))
+  composed = reply.compose(library.phrases, pitches, settings.reach, Random.below(1_000_000_000))
   Exchange(call, number, composed, pause)
 }
 

@@ -1,5 +1,6 @@
 // Composes the mirror's reply to a call. It depends on nothing but its arguments, so a phrase that
 // isn't among them can't sway it.
+import json { Json }
 import random
 import ./matching { Match, is_longest_match, is_match, longest_matches }
 import ./notes { Note, Phrase, Pitch }
@@ -9,13 +10,14 @@ pub const favor_weight = 4
 
 // How many of the latest notes the mirror keeps in mind once its reply has begun. Wherever two
 // phrases share that many, they match equally well, and it may splice from one to the other.
-pub type Reach = two | three | five | all
+pub type Reach = two | three | five | everything
+pub Reach is Json
 
 table reach_limit(reach: Reach) -> Size? {
-  :two   => 2
-  :three => 3
-  :five  => 5
-  :all   => none
+  :two        => 2
+  :three      => 3
+  :five       => 5
+  :everything => none
 }
 
 // A note of a reply. `source` is the number of the phrase that it was found in.

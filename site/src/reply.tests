@@ -33,7 +33,7 @@ test "it splices wherever phrases share as many notes as are within reach" {
   expect replies(["CDEFG", "ABEFc"], "CD", :three) == ["EFG"]
   expect replies(["CDEFG", "ABEFc"], "CD", :two) == ["EFG", "EFc"]
   expect replies(["CDEFGAB", "cDEFGAd"], "CD", :five) == ["EFGAB", "EFGAd"]
-  expect replies(["CDEFGAB", "cDEFGAd"], "CD", :all) == ["EFGAB"]
+  expect replies(["CDEFGAB", "cDEFGAd"], "CD", :everything) == ["EFGAB"]
 }
 
 test "it doesn't hop between phrases while they agree" {

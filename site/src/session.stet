@@ -3,13 +3,12 @@ import ./library
 import ./mirror
 import ./notes { Note, Phrase, Pitch }
 import ./recording { Take }
+import ./settings
 import ./speaker { Speaker }
 import ./timeline
 
 // What holds a key down: one of the computer's keys, or a finger or the mouse.
 pub type Grip = typed(code: Text) | pointer(id: Int)
-
-pub const pause = 1200
 
 var grips = Map<Grip, Pitch>()
 
@@ -54,6 +53,7 @@ fn now() -> Int { (Clock.monotonic() - @opened_at).ms() }
 action wait_for_pause() {
   restart if running
 
+  pause = settings.pause
   await sleep(Duration.from_ms(pause))
   (notes, number) = end_phrase()
   mirror.answer(notes, number, pause)

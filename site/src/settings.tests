@@ -1,0 +1,34 @@
+import test_tabs { role, wait }
+import ./listener { Listener }
+import ./player { open_with, play, shelved }
+import ./speaker { Speaker }
+
+with test_tabs, Speaker = Listener {}
+
+test "the mirror waits for as long as its button says, even after a reload" {
+  (label, silence) = each(("0.7 s", 700ms), ("1.2 s", 1200ms), ("2.5 s", 2500ms))
+  tab = open_with(["CDE"])
+  tab.click(label)
+  tab.reload()
+  expect tab.attribute(label, "aria-pressed") == "true"
+  play(tab, "CD")
+  wait(silence - 20ms)
+  expect Speaker.reply() == "" and shelved(tab) == "1"
+  wait(40ms)
+  expect Speaker.reply() == "E4" and shelved(tab) == "1 2"
+}
+
+test "phrases that share two notes are spliced only if it keeps no more than two in mind" {
+  (label, is_spliced) = each(("2", true), ("3", false), ("All", false))
+  tab = open_with(["CDEFG", "ABEFc"])
+  tab.set_frame_rate(4)
+  tab.click("Favor phrase 2")
+  tab.click(role(:button, label))
+  for _ in 0..6 {
+    play(tab, "D")
+    wait(3s)
+  }
+
+  expect Speaker.reply().starts_with("E4 F4")
+  expect Speaker.reply().contains("C5") == is_spliced
+}
