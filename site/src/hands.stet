@@ -13,7 +13,7 @@ pub type Side = left | right
 // These measure the left hand, from the middle of its knuckles. The right is the same, turned over.
 // `reach` is how far to the side the fingertip falls when it's relaxed.
 pub table Finger | base_x: F64 | base_y: F64 | reach: F64 | length: F64 | girth: F64 {
-  thumb          | 46.0        | -58.0       | 122.0      | 122.0       | 20.0
+  thumb          | 46.0        | -66.0       | 150.0      | 122.0       | 20.0
   index          | 45.0        | -12.0       | 62.0       | 122.0       | 16.0
   middle         | 11.0        | -4.0        | 8.0        | 126.0       | 16.5
   ring           | -22.0       | -9.0        | -42.0      | 120.0       | 15.5
@@ -62,7 +62,7 @@ pub fn pose(side: Side, played: [Pitch], held: [Pitch]) -> Pose {
   over: List<Pitch> = if holding.is_empty() { [last] } else { copy holding }
 
   x = over.sum(pitch => center(pitch) - finger_for(pitch).reach * side.direction()) / F64(over.size)
-  is_leaning = over.any(pitch => is_black(pitch) or finger_for(pitch) is :thumb | :little)
+  is_leaning = holding.any(pitch => is_black(pitch) or finger_for(pitch) is :thumb | :little)
   y = knuckles_y + (if is_leaning { lean } else { 0.0 })
   bends = Finger.all.map(finger => {
     pitch = holding.last_where(it => finger_for(it) == finger) else return relax(finger)

@@ -23,6 +23,7 @@ fn start_of(tab: BrowserTab, picture: Str, line: Str) -> F64 {
 
 test "each thread joins a note of the reply to the very note that it was borrowed from" {
   tab = open_with(["CDEF", "cd", "AEFGB"])
+  tab.set_frame_rate(10)
   tab.resize(each(390, 1280, 1900), 800)
   play(tab, "CD")
   wait(5s)

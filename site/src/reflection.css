@@ -17,7 +17,7 @@
 .replying {
   --light: oklch(0.8 0.13 var(--hue));
   --skin: #a4b0e8;
-  --rim: var(--light);
+  --rim: oklch(0.93 0.05 var(--hue));
   box-shadow: 0 0 0 1px var(--light), 0 0 0 5px #0d0f1d, 0 0 44px 6px oklch(0.7 0.13 var(--hue) / 0.3);
 }
 
@@ -25,7 +25,7 @@ svg { display: block; width: 100%; mask-image: linear-gradient(transparent 3%, #
 
 .reflected { fill: #a9b2dc; opacity: 0.4; transition: fill 0.3s, opacity 0.3s }
 .reflected.black { fill: #11142a; opacity: 1 }
-.reflected.struck { fill: var(--light); opacity: 1; transition: none }
+.reflected.struck { fill: var(--light); opacity: 1; filter: drop-shadow(0 0 22px var(--light)); transition: none }
 
 .hand { opacity: 0.88; transition: translate 0.11s ease-out }
 .finger { transition: rotate 0.16s ease-out, scale 0.16s ease-out }

@@ -4,9 +4,17 @@
   display: flex;
   align-items: center;
   justify-content: center;
-  gap: 12px;
-  height: 44px;
+  height: 50px;
   padding-inline: 14px;
+}
+
+/* It hangs in the top of the mirror, where it stays put as the caption changes. */
+button {
+  position: absolute;
+  top: calc(100% + 12px);
+  border: 1px solid #8e9be066;
+  border-radius: 99px;
+  background: #131731cc;
 }
 
 .caption {
