@@ -58,3 +58,6 @@ h1 {
   .desk { grid-template-columns: 1fr auto 1fr; align-items: end; width: 100% }
   .instrument { grid-area: 1 / 2 }
 }
+
+/* In their usual corner, toasts would cover the keys. */
+.toasts { --toasts-inset: auto 1rem 52dvh auto }

@@ -1,6 +1,10 @@
+import icons { Icon }
+import widgets/dialog
 import widgets/toasts
 import widgets/tooltips
+import ./collection { Collection }
 import ./keyboard { Keyboard }
+import ./library
 import ./loom { Loom }
 import ./mirror
 import ./reflection { Reflection }
@@ -13,12 +17,20 @@ import ./synth { Synth }
 with Speaker = Synth {}
 
 view Page() {
+  var shows_collection = false
+
   <main
     class="dark"
     on.keydown={if event.key == "Escape" { mirror.interrupt() } else { keyboard.key_down(event) }}
     on.keyup={keyboard.key_up(event)}
   >
-    <header><h1>"The Mirror Plays On"</h1></header>
+    <header>
+      <h1>"The Mirror Plays On"</h1>
+      <button class="ghost small" on.click={@shows_collection = true}>
+        <Icon name={icons.layout_grid}/>
+        {library.phrases.size.with_noun("phrase", "phrases")}
+      </button>
+    </header>
     <Shelf/>
     <Loom/>
     <Status/>
@@ -30,6 +42,8 @@ view Page() {
       <settings.PauseChoice/>
       <settings.ReachChoice/>
     </div>
+    if @shows_collection { <Collection on.close={@shows_collection = false}/> }
+    <dialog.ConfirmDialog/>
     <toasts.ToastList/>
     <tooltips.Tooltips/>
   </main>

@@ -23,7 +23,7 @@ fn is_matched(number: Int, note: Int) -> Bool {
     and opening.found.next - opening.found.length <= note < opening.found.next
 }
 
-pub view Card(phrase: Phrase) {
+pub view Card(phrase: Phrase, on.play) {
   live dashes = roll.dashes(phrase.notes)
   live lent = mirror.sounded.filter(it => it.source == phrase.number).map(it => it.found.next)
   live is_lending = mirror.is_playing and mirror.sounded.last()?.source == phrase.number
@@ -40,7 +40,10 @@ pub view Card(phrase: Phrase) {
         class="plain listen"
         aria-label="Play phrase {phrase.number}"
         data-tip="Hear it, and a reply"
-        on.click={session.replay(phrase)}
+        on.click={
+          session.replay(phrase)
+          on.play()
+        }
       >
         "{phrase.number}" <Icon name={icons.play}/>
       </button>

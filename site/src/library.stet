@@ -20,4 +20,9 @@ pub fn erase(number: Int) {
   @saved.change(it => it.erase(number))
 }
 
+pub fn erase_all() {
+  mirror.forget()
+  @saved.set(Memory())
+}
+
 pub fn restore(phrase: Phrase) { @saved.change(it => it.restore(phrase)) }
