@@ -12,6 +12,8 @@
   --keyboard-height: clamp(104px, 17dvh, 190px);
 }
 
+dialog, .toast, .floating-panel { background: #161a33 }
+
 body { background: var(--night) }
 
 main {
@@ -29,12 +31,12 @@ main > header {
   display: flex;
   align-items: center;
   gap: 6px;
-  padding: 10px 20px;
+  padding: 12px clamp(10px, 2vw, 20px);
 }
 
 h1 {
-  margin-right: auto;
-  font-size: 1.45rem;
+  margin: 0 auto 0 0;
+  font-size: clamp(1rem, 5.2vw, 1.45rem);
   font-style: italic;
   font-weight: 400;
   letter-spacing: 0;

@@ -13,11 +13,13 @@ import ./shelf { Shelf }
 import ./status { Status }
 import ./speaker { Speaker }
 import ./synth { Synth }
+import ./welcome { Help }
 
 with Speaker = Synth {}
 
 view Page() {
   var shows_collection = false
+  var shows_help = false
 
   <main
     class="dark"
@@ -29,6 +31,14 @@ view Page() {
       <button class="ghost small" on.click={@shows_collection = true}>
         <Icon name={icons.layout_grid}/>
         {library.phrases.size.with_noun("phrase", "phrases")}
+      </button>
+      <button
+        class="ghost small icon"
+        aria-label="How it works"
+        data-tip="How it works"
+        on.click={@shows_help = true}
+      >
+        <Icon name={icons.circle_question_mark}/>
       </button>
     </header>
     <Shelf/>
@@ -43,6 +53,7 @@ view Page() {
       <settings.ReachChoice/>
     </div>
     if @shows_collection { <Collection on.close={@shows_collection = false}/> }
+    if @shows_help { <Help on.close={@shows_help = false}/> }
     <dialog.ConfirmDialog/>
     <toasts.ToastList/>
     <tooltips.Tooltips/>

@@ -7,6 +7,7 @@ import ./session
 import ./settings
 import ./stage
 import ./timeline { Cue }
+import ./welcome { Invitation }
 
 live call = mirror.latest?.call else session.recorded
 live time = if mirror.latest is none { timeline.end_of(@call) } else { mirror.playhead }
@@ -18,7 +19,7 @@ live view_of_time = Ribbon.reaching(max(@time, @pause_end), stage.width)
 pub view Loom() {
   <section class="loom" aria-label="The latest call and its reply">
     <svg viewBox="0 0 100 100" preserveAspectRatio="none" aria-hidden="true">
-      if not @call.is_empty() { <Staff/> }
+      if not welcome.is_inviting { <Staff/> }
       if mirror.latest is some(exchange) { <Answer exchange={exchange}/> }
       for i, cue in @call key i {
         if cue.start <= @time {
@@ -27,6 +28,7 @@ pub view Loom() {
       }
     </svg>
     if mirror.latest is some(exchange) { <Labels exchange={exchange}/> }
+    if welcome.is_inviting { <Invitation/> }
   </section>
 }
 

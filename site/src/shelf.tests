@@ -7,8 +7,8 @@ with test_tabs, Speaker = Listener {}
 
 test "a pause ends a phrase, which is still there after a reload" {
   tab = open_tab("/")
-  expect tab.is_visible("The phrases that you play will gather here.")
   play(tab, "CD")
+  expect tab.is_visible("The phrases that you play will gather here.")
   wait(1100ms)
   play(tab, "E")
   expect shelved(tab) == ""

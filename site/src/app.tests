@@ -1,0 +1,37 @@
+import test_tabs { css, open_tab, role, wait }
+import ./player { caption, play, shelved }
+
+// These tests use the real synthesizer.
+with test_tabs
+
+const show_me = "Show me, with four sample phrases"
+
+test "the invitation gives way to her first note, and returns if the mirror is emptied" {
+  tab = open_tab("/")
+  expect tab.is_visible(show_me) and caption(tab) == "Play a few notes, and then pause."
+  play(tab, "CD")
+  expect not tab.is_visible(show_me)
+  wait(2s)
+  tab.click("Erase phrase 1")
+  expect tab.is_visible(show_me)
+}
+
+test "the samples are kept like any other phrases, and the last one gets a reply" {
+  tab = open_tab("/")
+  tab.set_frame_rate(4)
+  tab.click(show_me)
+  expect shelved(tab) == "1 2 3 4" and not tab.is_visible(show_me)
+  wait(25s)
+  expect caption(tab).starts_with("The mirror borrowed from phrases ")
+  expect tab.count(css(".borrowed")) >= 12
+}
+
+test "the help opens and closes, and typing in it plays nothing" {
+  tab = open_tab("/")
+  tab.click("How it works")
+  expect tab.is_visible(role(:dialog, "How it works"))
+  play(tab, "CD")
+  wait(2s)
+  tab.press("escape")
+  expect tab.count(role(:dialog)) == 0 and shelved(tab) == ""
+}

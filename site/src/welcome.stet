@@ -1,0 +1,52 @@
+// The words that explain the page: an invitation for a newcomer, and a dialog with the details.
+import icons { Icon }
+import widgets/dialog
+import ./library
+import ./mirror
+import ./samples
+import ./session
+
+pub live is_inviting =
+  library.phrases.is_empty() and not session.is_recording and mirror.latest is none
+
+fn demonstrate() {
+  for notes in samples.all { _ = library.keep(notes) }
+  session.replay(library.phrases.last() else return)
+}
+
+pub view Invitation() {
+  <div class="invitation">
+    <h2>"Improvise, and your reflection plays on."</h2>
+    <p>
+      "Tap the keys, or type their letters. When you pause, the mirror carries on in your style, and shows which of your phrases it borrowed."
+    </p>
+    <button on.click={demonstrate()}>
+      <Icon name={icons.play}/>"Show me, with four sample phrases"
+    </button>
+  </div>
+}
+
+pub view Help(on.close) {
+  <dialog.Dialog class="help" aria-label="How it works" on.close={on.close()}>
+    <h2>"How it works"</h2>
+    <dl>
+      <dt>"Play, and pause."</dt>
+      <dd>
+        "What you played is kept as a phrase, in this browser only. A single note gets an answer, but isn't kept."
+      </dd>
+      <dt>"The mirror carries on."</dt>
+      <dd>
+        "It finds the longest ending of your phrase that it has heard you go on from, and plays what came next. It does the same for each note after that, going by the notes that it keeps in mind. If nothing matches, it stops. A dot on a key means that it knows a way on from there."
+      </dd>
+      <dt>"Follow the threads."</dt>
+      <dd>
+        "Each runs from a note of the reply to the note of yours that it borrowed. The mirror invents nothing, so every step that it takes is one that you took first."
+      </dd>
+      <dt>"Steer it."</dt>
+      <dd>
+        "Star a phrase, and it's four times as likely when matches are equally long. Erase one, and it's as if you had never played it. To interrupt, just play, or press Esc."
+      </dd>
+    </dl>
+    <footer><button class="primary" on.click={on.close()}>"Close"</button></footer>
+  </dialog.Dialog>
+}
