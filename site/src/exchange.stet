@@ -3,6 +3,9 @@ import ./notes { Note, Pitch }
 import ./reply { Borrowed, Reply, runs_on }
 import ./timeline { Cue }
 
+// Notes that begin within this many milliseconds are heard as a chord.
+const chord_gap = 60
+
 // `call_number` is none if the call wasn't kept. `answer` has a cue for each note of the reply.
 pub type Exchange {
   pub readonly call: List<Cue>,
@@ -21,9 +24,22 @@ pub fn Exchange.new(
 ) -> Exchange {
   call = timeline.cues(call_notes, 0)
   answer_start = timeline.end_of(call) + pause
-  answer = timeline.cues(reply.notes.map(it => it.note), answer_start)
+  answer = answer_cues(reply.notes, answer_start)
   end = max(answer_start, timeline.end_of(answer))
   Exchange { call, call_number, reply, answer, answer_start, end }
+}
+
+// A phrase's last note is often a long one, which would drone on under the passage that's spliced
+// to it. So a note is let go at a splice, unless the next one comes soon enough to make a chord.
+fn answer_cues(notes: [Borrowed], from: Int) -> List<Cue> {
+  var cues = timeline.cues(notes.map(it => it.note), from)
+  for i in passage_starts(notes) {
+    if i > 0 and notes[i].note.gap > chord_gap {
+      cues[i - 1].end = min(cues[i - 1].end, cues[i].start)
+    }
+  }
+
+  cues
 }
 
 // The notes of the reply that have begun by this time.
