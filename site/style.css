@@ -36,7 +36,7 @@ main > header {
 
 h1 {
   margin: 0 auto 0 0;
-  font-size: clamp(1rem, 5.2vw, 1.45rem);
+  font-size: clamp(0.9rem, 5vw, 1.45rem);
   font-style: italic;
   font-weight: 400;
   letter-spacing: 0;
@@ -63,3 +63,9 @@ h1 {
 
 /* In their usual corner, toasts would cover the keys. */
 .toasts { --toasts-inset: auto 1rem 52dvh auto }
+
+/* On a phone that's held sideways, everything down to the keys has to fit without scrolling. */
+@media (max-height: 500px) {
+  :root { --card-height: 60px; --keyboard-width: min(100vw - 16px, 600px); --keyboard-height: 96px }
+  main > header { padding-block: 3px }
+}

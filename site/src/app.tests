@@ -1,5 +1,5 @@
 import test_tabs { css, open_tab, role, wait }
-import ./player { caption, play, shelved }
+import ./player { caption, open_with, play, shelved }
 
 // These tests use the real synthesizer.
 with test_tabs
@@ -34,4 +34,14 @@ test "the help opens and closes, and typing in it plays nothing" {
   wait(2s)
   tab.press("escape")
   expect tab.count(role(:dialog)) == 0 and shelved(tab) == ""
+}
+
+test "the whole instrument fits a phone, whichever way it's held" {
+  (width, height) = each((320, 640), (390, 760), (844, 390))
+  tab = open_with(List.filled(12, "CDEF"))
+  tab.resize(width, height)
+  expect not tab.overflows_horizontally(css("html"))
+  expect not tab.overflows_horizontally(css(".shelf .buttons"))
+  keys = tab.bounding_box(role(:group, "Keyboard"))
+  expect keys.y + keys.height <= F64(height)
 }

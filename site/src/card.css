@@ -1,5 +1,6 @@
 .phrase {
   --tint: oklch(0.8 0.13 var(--hue));
+  container-type: inline-size;
   position: relative;
   padding-inline: 3px;
   color: var(--tint);
@@ -63,6 +64,7 @@ line { stroke: var(--tint); stroke-linecap: round; vector-effect: non-scaling-st
 .matched { stroke-width: 12; opacity: 0.3 }
 .thread { stroke-width: 1.2; stroke-linecap: butt; opacity: 0.5 }
 
-@media (max-width: 700px) {
-  button { gap: 0; padding: 0 2px }
+@container (max-width: 110px) {
+  button { min-width: 21px; padding: 0 2px }
+  .listen :global(svg) { display: none }
 }

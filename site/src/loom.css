@@ -37,3 +37,10 @@ line, path { fill: none; stroke-linecap: round; vector-effect: non-scaling-strok
   .called, .borrowed { stroke-width: 6 }
   .matched { stroke-width: 15 }
 }
+
+@media (max-height: 500px) {
+  .loom { min-height: max(100dvh - 304px, 56px) }
+  .called, .borrowed { stroke-width: 4 }
+  .matched { stroke-width: 10 }
+  .label { bottom: -8px; scale: 0.8 }
+}

@@ -39,3 +39,9 @@ svg { display: block; width: 100%; mask-image: linear-gradient(transparent 3%, #
 @media (prefers-reduced-motion: reduce) {
   .hand, .finger { transition: none }
 }
+
+/* There's only room for the fingers. */
+@media (max-height: 500px) {
+  .glass { display: flex; align-items: end; height: 72px }
+  svg { margin-bottom: -20px }
+}

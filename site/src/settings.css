@@ -9,6 +9,6 @@
 }
 
 .segmented { background: #171a30 }
-button { padding-inline: 9px; white-space: nowrap }
+button { padding-inline: min(9px, 2vw); white-space: nowrap }
 button[aria-pressed="true"] { background: #39427a; color: #fff }
 small { min-height: 3em; color: var(--quiet); font-size: 0.78rem; line-height: 1.4; text-wrap: balance }

@@ -29,5 +29,11 @@ button {
 
 @media (max-width: 700px) {
   .narration { height: 62px }
-  .caption { font-size: 1rem }
+  .caption { font-size: min(1rem, 4.2vw) }
+}
+
+@media (max-height: 500px) {
+  .narration { height: 38px }
+  .caption { font-size: 0.9rem }
+  button { top: calc(100% + 4px) }
 }

@@ -25,3 +25,7 @@
 dl { display: block }
 dt { color: var(--player); font-weight: 600 }
 dd { margin: 2px 0 14px }
+
+@media (max-height: 500px) {
+  .invitation p { font-size: 0.85rem }
+}
