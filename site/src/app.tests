@@ -45,3 +45,20 @@ test "the whole instrument fits a phone, whichever way it's held" {
   keys = tab.bounding_box(role(:group, "Keyboard"))
   expect keys.y + keys.height <= F64(height)
 }
+
+test "nothing that she might press makes the page panic" {
+  set_time_limit(120s)
+  tab = open_with(["CDEFG", "GEFDC", "EFGAG"])
+  tab.set_frame_rate(10)
+  tab.run_random_steps(60)
+}
+
+test "a real browser accepts all that the synthesizer asks of it" {
+  set_time_limit(120s)
+  tab = open_with(["CDEFG"])
+  tab.tap(role(:img, "D4"))
+  wait(1600ms)
+  expect caption(tab).starts_with("Your last note is in phrase 1")
+  play(tab, "EF")
+  expect caption(tab) == "The mirror is listening…"
+}

@@ -114,3 +114,36 @@ test "playing a kept phrase in the middle of a new one keeps both, and answers o
   wait(5s)
   expect Speaker.reply() == "G4 B4" and shelved(tab) == "1 2 3"
 }
+
+// Three pitches are enough for phrases to share passages and to tie.
+type Step = phrase(first: Low, second: Low, third: Low) | erase_oldest | erase_newest
+type Low = Int where 0 <= it <= 2
+
+test "whatever she plays and erases, each step that's heard is in a phrase that she has kept" (
+  steps: [Step; 5],
+) {
+  set_time_limit(120s)
+  tab = open_tab("/")
+  tab.set_frame_rate(1)
+  var kept = List<Text>()
+  for step in steps {
+    match step {
+      :phrase(first, second, third) => {
+        letters = [first, second, third].map(i => Text("CDE"[i..i + 1])).join("")
+        kept.push(letters)
+        Speaker.mirrored.clear()
+        play(tab, letters)
+        wait(4s)
+        heard = letters[2..] + Speaker.reply().replace("4", "").replace(" ", "")
+        for i in 1..heard.size { expect kept.any(tune => tune.contains(heard[i - 1..=i])) }
+        expect (heard.size > 1) == kept.any(tune => tune[..2].contains(letters[2..]))
+      }
+      _ if kept.is_empty() => {}
+      :erase_oldest | :erase_newest => {
+        place = if step == :erase_oldest { 0 } else { kept.size - 1 }
+        tab.click("Erase phrase {tab.texts(css(".listen"))[place]}")
+        kept.remove(place)
+      }
+    }
+  }
+}

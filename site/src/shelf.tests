@@ -1,4 +1,4 @@
-import test_tabs { css, open_tab, wait }
+import test_tabs { css, open_blank_tab, open_tab, wait }
 import ./player { notes_of, open_with, play, shelved }
 import ./listener { Listener }
 import ./speaker { Speaker }
@@ -56,4 +56,39 @@ test "an erased phrase leaves storage at once, and Undo brings it back" {
   expect not (tab.stored(:local, "phrases") else "").contains(`"pitch":65`)
   tab.click("Undo")
   expect shelved(tab) == "1 2 3" and notes_of(tab, 2) == "E4 F4"
+}
+
+test "a double click erases one phrase, and not the one that slides into its place" {
+  tab = open_with(List.filled(12, "CDEF"))
+  tab.double_click("Erase phrase 8")
+  expect tab.is_visible("11 phrases")
+}
+
+test "saved text that can't be read leaves an empty mirror that still works" {
+  tab = open_blank_tab()
+  tab.store(:local, "phrases", `{"phrases":[{"number":1,"notes":[{"pitch":3}]}]}`)
+  tab.visit("/")
+  play(tab, "CDC")
+  wait(1300ms)
+  expect shelved(tab) == "1" and Speaker.reply() == "D4"
+}
+
+test "with storage full, she can still play, be answered and erase" {
+  tab = open_with(["CE"])
+  tab.set_storage_full(true)
+  play(tab, "GAG")
+  wait(1300ms)
+  expect shelved(tab) == "1 2" and Speaker.reply() == "A4"
+  tab.click("Erase phrase 1")
+  play(tab, "C")
+  wait(3s)
+  expect shelved(tab) == "2" and Speaker.reply() == "A4"
+}
+
+test "two tabs that are played at once keep both phrases" {
+  (one, other) = (open_tab("/"), open_tab("/"))
+  play(one, "CD")
+  play(other, "EF")
+  wait(2s)
+  expect shelved(one) == "1 2" and notes_of(one, 2) == "E4 F4" and notes_of(other, 1) == "C4 D4"
 }

@@ -47,7 +47,10 @@ fn hold_down(pitch: Pitch) {
 
 fn let_go(pitch: Pitch) {
   tone = @held.swap_remove(pitch) else return
-  tone.damp(max(tone.damper.context.current_time, tone.start + shortest_seconds))
+
+  // Opening the room here too wakes it on a phone, where only lifting a finger allows sound.
+  room = open_room() else return
+  tone.damp(max(room.context.current_time, tone.start + shortest_seconds))
 }
 
 fn schedule(voice: Voice, pitch: Pitch, delay: Int, hold: Int) {
