@@ -30,10 +30,12 @@ pub fn press(grip: Grip, pitch: Pitch) {
   was_down = @held.has(pitch)
   @grips[grip] = pitch
   if was_down { return }
+
+  // The time is noted first, since the speaker takes a moment to start for its first note.
+  @current.press(pitch, now())
+  wait_for_pause.stop()
   mirror.forget()
   Speaker.press(pitch)
-  wait_for_pause.stop()
-  @current.press(pitch, now())
 }
 
 pub fn release(grip: Grip) {

@@ -86,9 +86,13 @@ fn Room.new() -> Room {
   context = AudioContext(latency_hint: :interactive)
   limiter = DynamicsCompressorNode(context, threshold: -14, ratio: 8)
   limiter.connect(context.destination)
+
+  // Bending a wave by its own frequency leaves a steady offset, which would thump in a speaker.
+  direct = BiquadFilterNode(context, type: :highpass, frequency: 110)
+  direct.connect(limiter)
   echo = ConvolverNode(context, buffer: fading_noise(context))
-  echo.connect(limiter)
-  Room { context, direct: limiter, echo }
+  echo.connect(direct)
+  Room { context, direct, echo }
 }
 
 // A hall's answer to a clap is close to noise that dies away.
