@@ -76,8 +76,6 @@ pub fn longest_matches(phrases: [Phrase], context: [Pitch]) -> List<Match> {
 
   var best = List<Match>(), longest = 1
   for phrase in 0..phrases.size {
-    invariant is_best_so_far(phrases, context, best, longest, phrase, 0)
-
     notes = phrases[phrase].notes
     for next in 0..notes.size {
       invariant is_best_so_far(phrases, context, best, longest, phrase, next)

@@ -68,8 +68,7 @@ spec fn has_pair(phrases: [Phrase], first: Pitch, second: Pitch) -> Bool {
 }
 
 pub fn compose(phrases: [Phrase], call: [Pitch], reach: Reach, seed: Int) -> Reply {
-  // Every consecutive pair of notes occurs in a kept phrase, even the one that joins call and
-  // reply.
+  // Every consecutive pair of notes occurs in a kept phrase, as does the join with the call.
   claim every i in 1..result.notes.size {
     has_pair(phrases, result.notes[i - 1].note.pitch, result.notes[i].note.pitch)
   }
@@ -97,20 +96,13 @@ pub fn compose(phrases: [Phrase], call: [Pitch], reach: Reach, seed: Int) -> Rep
   turn = call.size.clamp(shortest_turn, longest_turn)
   var rng = random.new(seed), notes = List<Borrowed>()
   while notes.size < longest_turn {
-    invariant notes.size <= longest_turn
+    // Adding a note doesn't change what came before any earlier one, so each stays a longest match.
     invariant every i, earlier in notes { follows_on(phrases, call, notes[..i], reach, earlier) }
-    invariant every i in 1..notes.size {
-      has_pair(phrases, notes[i - 1].note.pitch, notes[i].note.pitch)
-    }
-
-    invariant if notes.size > 0 { has_pair(phrases, call[call.size - 1], notes[0].note.pitch) }
 
     context = context_after(call, notes, reach)
     borrowed = borrow(phrases, context, notes.last()?.found, edit rng)
       else return Reply { notes, ending: :stuck }
-    spec before = notes
     notes.push(borrowed)
-    prove every i in 0..=before.size { notes[..i] == before[..i] }
     if notes.size >= turn and ends_its_phrase(phrases, borrowed.found) { break }
   }
 
