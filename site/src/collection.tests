@@ -41,3 +41,14 @@ test "a key that's held as a dialog opens doesn't stick" {
   tab.key_up("a")
   expect Speaker.heard == ["press C4", "release C4"]
 }
+
+test "erasing everything stops a reply that's under way" {
+  tab = open_with(["CDEF"])
+  play(tab, "C")
+  wait(1300ms)
+  tab.click("1 phrase")
+  tab.click("Erase all")
+  tab.click("Erase them")
+  wait(3s)
+  expect Speaker.reply() == "D4"
+}

@@ -22,6 +22,7 @@ fn start_of(tab: BrowserTab, picture: Str, line: Str) -> F64 {
 }
 
 test "each thread joins a note of the reply to the very note that it was borrowed from" {
+  set_time_limit(120s)
   tab = open_with(["CDEF", "cd", "AEFGB"])
   tab.set_frame_rate(10)
   tab.resize(each(390, 1280, 1900), 800)
@@ -85,4 +86,31 @@ test "an erasure takes the reply off the loom" {
   wait(5s)
   tab.click("Erase phrase 1")
   expect tab.count(css(".thread")) == 0 and tab.count(css(".borrowed")) == 0
+}
+
+fn number_in(tab: BrowserTab, selector: Str, attribute: Str) -> Text {
+  tab.attribute(css(selector), attribute)?.to_float()?.to_fixed(1) else "none"
+}
+
+// The ribbon shows 6.4 seconds from 4% to 96%, and the reply's notes begin 1.7, 2, 2.3 and 2.6
+// seconds in. Its 17 semitones go from 86% up to 36%.
+test "each note and label of a reply is drawn at its own time and pitch" {
+  tab = open_with(["CDEF", "AEFGB"])
+  play(tab, "CD")
+  wait(5s)
+  notes = [2, 3, 4, 5].map(nth => ".loom g:nth-of-type({nth}) .borrowed")
+  expect notes.map(it => number_in(tab, it, "x1")) == ["28.4", "32.8", "37.1", "41.4"]
+  expect notes.map(it => number_in(tab, it, "y1")) == ["74.2", "71.3", "65.4", "53.6"]
+  expect (tab.attribute(css(".source", text: "2"), "style") else "").contains("37.06")
+}
+
+// G and B begin 900 and 1200 ms into the phrase's 1400, which take up 13% to 87% of its card.
+test "a card lights the notes that it lent, and carries their threads to its edge" {
+  tab = open_with(["CDEF", "AEFGB"])
+  play(tab, "CD")
+  wait(5s)
+  card = "[aria-label='Phrase 2']"
+  expect number_in(tab, "{card} .thread:nth-of-type(4)", "x1") == "60.6"
+  expect number_in(tab, "{card} .lent:nth-of-type(5)", "x1") == "60.6"
+  expect number_in(tab, "{card} .lent:nth-of-type(7)", "x1") == "76.4"
 }

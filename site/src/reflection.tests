@@ -15,9 +15,13 @@ fn struck_in_glass(tab: BrowserTab) -> Text {
 
 test "the reflection copies her, and then plays on while her own keys stay still" {
   tab = open_with(["CDEF"])
+  at_rest = tab.attribute(css(".hand:first-of-type"), "style")
   tab.key_down("s")
   expect struck_in_glass(tab) == "D4" and tab.count(css(".skin .pressing")) == 1
+  over_the_key = tab.attribute(css(".hand:first-of-type"), "style")
+  expect over_the_key != at_rest
   tab.key_up("s")
+  expect tab.attribute(css(".hand:first-of-type"), "style") == over_the_key
   expect struck_in_glass(tab) == "" and tab.count(css(".skin .pressing")) == 0
 
   wait(1300ms)

@@ -60,6 +60,7 @@ test "an erased phrase leaves storage at once, and Undo brings it back" {
 
 test "a double click erases one phrase, and not the one that slides into its place" {
   tab = open_with(List.filled(12, "CDEF"))
+  tab.point_at("Erase phrase 8", 12.0, 12.0)
   tab.double_click("Erase phrase 8")
   expect tab.is_visible("11 phrases")
 }
