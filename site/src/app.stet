@@ -10,8 +10,8 @@ import ./mirror
 import ./reflection { Reflection }
 import ./settings
 import ./shelf { Shelf }
-import ./status { Status }
 import ./speaker { Speaker }
+import ./status { Status }
 import ./synth { Synth }
 import ./welcome { Help }
 

@@ -56,13 +56,11 @@ pub view Card(phrase: Phrase, on.play) {
       >
         <Icon name={icons.star}/>
       </button>
-      // The next card slides under the pointer, where the second half of a double click would hit
-      // it.
       <button
         class="plain"
         aria-label="Erase phrase {phrase.number}"
         data-tip="Erase it"
-        on.click={if event.click_count <= 1 { erase(phrase) }}
+        on.click={erase(phrase)}
       >
         <Icon name={icons.x}/>
       </button>

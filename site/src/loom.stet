@@ -14,7 +14,7 @@ live time = if mirror.latest is none { timeline.end_of(@call) } else { mirror.pl
 
 // Leaving room for the pause keeps the ribbon from jumping when the reply begins.
 live pause_end = mirror.latest?.answer_start else (@time + settings.pause)
-live view_of_time = Ribbon.reaching(max(@time, @pause_end), stage.width)
+live scale = Ribbon.reaching(max(@time, @pause_end), stage.width)
 
 pub view Loom() {
   <section class="loom" aria-label="The latest call and its reply">
@@ -23,7 +23,7 @@ pub view Loom() {
       if mirror.latest is some(exchange) { <Answer exchange={exchange}/> }
       for i, cue in @call key i {
         if cue.start <= @time {
-          <Stroke class="called" dash={@view_of_time.dash(cue, @time)}/>
+          <Stroke class="called" dash={@scale.dash(cue, @time)}/>
         }
       }
     </svg>
@@ -47,7 +47,7 @@ view Answer(exchange: Exchange) {
   if mirror.sounded.first() is some(opening) {
     <g style.--hue={roll.hue(opening.source)}>
       for i, cue in exchange.call.last_items(opening.found.length) key i {
-        <Stroke class="matched" dash={@view_of_time.dash(cue, @time)}/>
+        <Stroke class="matched" dash={@scale.dash(cue, @time)}/>
       }
     </g>
   }
@@ -58,7 +58,7 @@ view Answer(exchange: Exchange) {
 }
 
 view Thread(cue: Cue, source: Int, source_note: Int) {
-  live dash = @view_of_time.dash(cue, @time)
+  live dash = @scale.dash(cue, @time)
   live source_x = stage.shelf.x_of(source, source_note)
 
   <g style.--hue={roll.hue(source)} class.sounding={mirror.is_playing and @time < cue.end}>
@@ -73,12 +73,12 @@ view Thread(cue: Cue, source: Int, source_note: Int) {
 view Labels(exchange: Exchange) {
   live starts = passage_starts(mirror.sounded)
 
-  <span class="label you" style.left="{@view_of_time.x_of(0)}%">"you"</span>
+  <span class="label you" style.left="{@scale.x_of(0)}%">"you"</span>
   for start in @starts {
     source = exchange.reply.notes[start].source
     <span
       class="label source"
-      style.left="{@view_of_time.x_of(exchange.answer[start].start)}%"
+      style.left="{@scale.x_of(exchange.answer[start].start)}%"
       style.--hue={roll.hue(source)}
     >
       "{source}"
