@@ -33,9 +33,19 @@ pub fn Memory.erase(edit self, number: Int) {
 
 // Undoes an erasure. If a newer phrase has taken its number, it comes back as the newest.
 pub fn Memory.restore(edit self, phrase: Phrase) {
+  spec is_taken = old @phrases.any(kept => kept.number == phrase.number)
   claim @phrases.size == old @phrases.size + 1
-  claim any kept in @phrases {
-    kept.notes == phrase.notes and kept.is_favored == phrase.is_favored
+
+  // It's put in among the others, which are all unchanged and in the order that they had.
+  claim any place in 0..@phrases.size {
+    @phrases[..place] + @phrases[place + 1..] == old @phrases
+      and @phrases[place].notes == phrase.notes
+      and @phrases[place].is_favored == phrase.is_favored
+      and if is_taken {
+        place == old @phrases.size
+      } else {
+        @phrases[place].number == phrase.number
+      }
   }
 
   if @phrases.any(kept => kept.number == phrase.number) {
@@ -68,4 +78,38 @@ spec fn after_keeping_and_erasing(before: Memory, notes: [Note]) -> Memory {
 // A phrase that's kept and then erased leaves the memory just as if it had never been played.
 pub proof fn erasing_leaves_no_trace(before: Memory, notes: [Note]) {
   claim after_keeping_and_erasing(before, notes) == before
+}
+
+spec fn after_erasing_and_restoring(before: Memory, phrase: Phrase) -> Memory {
+  var memory = before
+  memory.erase(phrase.number)
+  memory.restore(phrase)
+  memory
+}
+
+// No two phrases have the same number, so an erasure takes out just one.
+pub proof fn only_one_goes(memory: Memory, place: Int) {
+  require 0 <= place < memory.phrases.size
+  claim memory.phrases.filter(phrase => phrase.number != memory.phrases[place].number)
+    == memory.phrases[..place] + memory.phrases[place + 1..]
+
+  phrases = memory.phrases
+  number = phrases[place].number
+  prove phrases == phrases[..place] + [phrases[place]] + phrases[place + 1..]
+  filter_all(phrases[..place], phrase => phrase.number != number)
+  filter_all(phrases[place + 1..], phrase => phrase.number != number)
+  filter_join(phrases[..place], [phrases[place]], phrase => phrase.number != number)
+  filter_join(
+    phrases[..place] + [phrases[place]],
+    phrases[place + 1..],
+    phrase => phrase.number != number,
+  )
+}
+
+// Undo, straight after an erasure, leaves the memory just as it was.
+pub proof fn restoring_undoes_erasing(before: Memory, place: Int) {
+  require 0 <= place < before.phrases.size
+  claim after_erasing_and_restoring(before, before.phrases[place]) == before
+
+  only_one_goes(before, place)
 }
