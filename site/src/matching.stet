@@ -1,5 +1,5 @@
 // Finds where the kept phrases carry on from the notes that have just been heard.
-import ./notes { Note, Phrase, Pitch }
+import ./notes { Note, Phrase, Pitch, sound_alike }
 
 // In `phrases[phrase]`, the note at `next` comes just after the context's last `length` notes.
 pub data Match { phrase: Int, next: Int, length: Int }
@@ -44,6 +44,13 @@ spec fn comes_before(found: Match, phrase: Int, next: Int) -> Bool {
   found.phrase < phrase or (found.phrase == phrase and found.next < next)
 }
 
+// So no place is listed twice, which would double its odds.
+pub spec fn is_in_order(matches: [Match]) -> Bool {
+  every i in 1..matches.size {
+    comes_before(matches[i - 1], matches[i].phrase, matches[i].next)
+  }
+}
+
 // What the search knows when it has got as far as this phrase and note.
 spec fn is_best_so_far(
   phrases: [Phrase],
@@ -56,8 +63,11 @@ spec fn is_best_so_far(
   longest >= 1
     and (longest == 1 or best.size > 0)
     and every found in best {
-      is_match(phrases, context, found) and found.length == longest
+      is_match(phrases, context, found)
+        and found.length == longest
+        and comes_before(found, phrase, next)
     }
+    and is_in_order(best)
     and every other: Match {
       if is_match(phrases, context, other) and comes_before(other, phrase, next) {
         other.length < longest or best.has(other)
@@ -72,6 +82,7 @@ pub fn longest_matches(phrases: [Phrase], context: [Pitch]) -> List<Match> {
     if is_longest_match(phrases, context, found) { result.has(found) }
   }
 
+  claim is_in_order(result)
   claim result.is_empty() == every other: Match { not is_match(phrases, context, other) }
 
   var best = List<Match>(), longest = 1
@@ -96,4 +107,19 @@ pub fn longest_matches(phrases: [Phrase], context: [Pitch]) -> List<Match> {
 // Whether any kept phrase goes on from this pitch.
 pub fn can_continue_from(phrases: [Phrase], pitch: Pitch) -> Bool {
   not longest_matches(phrases, [pitch]).is_empty()
+}
+
+pub proof fn matching_ignores_numbers(these: [Phrase], those: [Phrase], context: [Pitch]) {
+  require sound_alike(these, those)
+  claim longest_matches(these, context) == longest_matches(those, context)
+
+  prove every found: Match {
+    is_match(these, context, found) == is_match(those, context, found)
+  }
+
+  same_members_sorted(
+    longest_matches(these, context),
+    longest_matches(those, context),
+    (a, b) => comes_before(a, b.phrase, b.next),
+  )
 }

@@ -17,6 +17,13 @@ pub data Note is Json { pitch: Pitch, gap: Millis, hold: Millis }
 
 pub data Phrase is Json { key number: Int, notes: List<Note>, is_favored: Bool = false }
 
+// The same notes with the same stars, in the same order. Only the phrases' numbers may differ.
+pub spec fn sound_alike(these: [Phrase], those: [Phrase]) -> Bool {
+  these.size == those.size and every i in 0..these.size {
+    these[i].notes == those[i].notes and these[i].is_favored == those[i].is_favored
+  }
+}
+
 const letters: List<Text> = ["C", "C♯", "D", "D♯", "E", "F", "F♯", "G", "G♯", "A", "A♯", "B"]
 
 pub fn pitch_name(pitch: Pitch) -> Text { "{letters[pitch % 12]}{pitch / 12 - 1}" }

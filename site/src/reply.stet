@@ -2,8 +2,10 @@
 // isn't among them can't sway it.
 import json { Json }
 import random
-import ./matching { Match, is_longest_match, is_match, longest_matches }
-import ./notes { Note, Phrase, Pitch }
+import ./matching { Match, is_longest_match, is_match, longest_matches, matching_ignores_numbers }
+import ./notes { Note, Phrase, Pitch, sound_alike }
+
+part reply_proofs
 
 // Among equally long matches, one in a favored phrase is this many times as likely.
 pub const favor_weight = 4
@@ -64,6 +66,13 @@ spec fn has_pair(phrases: [Phrase], first: Pitch, second: Pitch) -> Bool {
     any i in 1..phrase.notes.size {
       phrase.notes[i - 1].pitch == first and phrase.notes[i].pitch == second
     }
+  }
+}
+
+// The same notes in the same rhythm, from the same places. Only their sources' numbers may differ.
+pub spec fn is_same_music(these: [Borrowed], those: [Borrowed]) -> Bool {
+  these.size == those.size and every i in 0..these.size {
+    these[i].note == those[i].note and these[i].found == those[i].found
   }
 }
 
