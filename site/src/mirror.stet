@@ -41,6 +41,12 @@ pub fn answer(call: [Note], number: Int?, pause: Int) {
 pub fn replay(phrase: Phrase) { perform(prepare(phrase.notes, phrase.number, breath), 0) }
 
 fn prepare(call: [Note], number: Int?, pause: Int) -> Exchange {
+  // The composer gets every kept phrase with its star, all of the call, and her setting.
+  claim any seed: Int {
+    result.reply
+      == reply.compose(library.phrases, call.map(note => note.pitch), settings.reach, seed)
+  }
+
   interrupt()
   pitches = call.map(note => note.pitch)
   composed = reply.compose(library.phrases, pitches, settings.reach, Random.below(1_000_000_000))

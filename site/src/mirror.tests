@@ -63,6 +63,50 @@ test "with no match the mirror is silent, and dots show where it could go on fro
   expect tab.count(css(".key.known")) == 0
 }
 
+test "the longest match is found in the oldest, a middle or the newest of 200 phrases" {
+  place = each(0, 100, 199)
+  var many: List<Str> = List.filled(200, "DEB")
+  many[place] = "CDEFG"
+  tab = open_with(many)
+  tab.set_frame_rate(4)
+  play(tab, "CDE")
+  wait(5s)
+  expect Speaker.reply() == "F4 G4"
+  expect caption(tab).starts_with("The mirror borrowed from phrase {place + 1}.")
+}
+
+// The two phrases differ only in their first note and their last, and the wrong one is favored.
+test "the first note of a reply follows from all of a long call" {
+  trill = "DE".repeat(30)
+  tab = open_with(["G{trill}B", "C{trill}F"])
+  tab.set_frame_rate(4)
+  tab.click("Favor phrase 1")
+  play(tab, "C{trill}")
+  wait(1300ms)
+  expect Speaker.reply() == "F4"
+  expect caption(tab) == "Your last 61 notes are in phrase 2, so the mirror carries on from there."
+}
+
+// A single note isn't kept, so every call meets the same tie. The odds give 80, 20 or 50 in 100,
+// and each range is three standard deviations wide on either side.
+test "a starred phrase wins most ties, until its star is taken off" {
+  (stars, fewest, most) = each(("2", 68, 92), ("1", 8, 32), ("2 2", 35, 65))
+  tab = open_with(["CDE", "FDG"])
+  tab.set_frame_rate(1)
+  for number in stars.words() {
+    tab.click("Favor phrase {number}")
+    wait(1s)
+  }
+
+  for _ in 0..100 {
+    play(tab, "D")
+    wait(2s)
+  }
+
+  expect Speaker.mirrored.size == 100
+  expect fewest <= Speaker.mirrored.count(it => it.name == "G4") <= most
+}
+
 test "a reply can be cut short by a note, Escape, Stop, an erasure, or an erasure in another tab" {
   tab = open_with(tunes)
   other = open_tab("/")
