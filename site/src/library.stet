@@ -26,3 +26,11 @@ pub fn erase_all() {
 }
 
 pub fn restore(phrase: Phrase) { @saved.change(it => it.restore(phrase)) }
+
+// A tab that's frozen, or that she has left by a link, doesn't hear of another tab's erasures.
+task catch_up_on_return {
+  loop {
+    await Window.wait_for(["visibilitychange"])
+    @saved.read_again()
+  }
+}

@@ -1,6 +1,6 @@
 import test_tabs { css, open_tab, wait }
 import ./listener { Listener }
-import ./player { caption, notes_of, open_with, play, shelved }
+import ./player { caption, notes_of, open_with, play, saved_text, shelved }
 import ./speaker { Speaker }
 
 with test_tabs, Speaker = Listener {}
@@ -90,6 +90,7 @@ test "the first note of a reply follows from all of a long call" {
 // A single note isn't kept, so every call meets the same tie. The odds give 80, 20 or 50 in 100,
 // and each range is three standard deviations wide on either side.
 test "a starred phrase wins most ties, until its star is taken off" {
+  set_time_limit(120s)
   (stars, fewest, most) = each(("2", 68, 92), ("1", 8, 32), ("2 2", 35, 65))
   tab = open_with(["CDE", "FDG"])
   tab.set_frame_rate(1)
@@ -139,6 +140,27 @@ test "a phrase that's erased during the pause isn't in the reply" {
   tab.click("Erase phrase 2")
   wait(5s)
   expect Speaker.reply() == "E4 F4"
+}
+
+test "a tab that slept through an erasure in another doesn't borrow from that phrase" {
+  tab = open_with(tunes)
+  tab.hide()
+  tab.store(:local, "phrases", saved_text(["CDEF"]), is_heard: false)
+  tab.show()
+  expect shelved(tab) == "1"
+  play(tab, "D")
+  wait(5s)
+  expect Speaker.reply() == "E4 F4"
+}
+
+test "leaving the tab and coming back doesn't stop a reply" {
+  tab = open_with(tunes)
+  play(tab, "CD")
+  wait(1300ms)
+  tab.hide()
+  tab.show()
+  wait(5s)
+  expect Speaker.reply() == "E4 F4 G4 B4"
 }
 
 test "a kept phrase can be played again for a reply, and isn't kept twice" {

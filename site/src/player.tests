@@ -15,12 +15,16 @@ pub fn play(tab: BrowserTab, letters: Str) {
   }
 }
 
-// Opens the page with these phrases already kept, numbered from 1.
-pub fn open_with(tunes: [Str]) -> BrowserTab {
+// What the browser holds when these phrases are kept, numbered from 1.
+pub fn saved_text(tunes: [Str]) -> Text {
   var memory = Memory()
   for letters in tunes { _ = memory.keep(tune(letters)) }
+  json.encode(memory)
+}
+
+pub fn open_with(tunes: [Str]) -> BrowserTab {
   tab = open_blank_tab()
-  tab.store(:local, "phrases", json.encode(memory))
+  tab.store(:local, "phrases", saved_text(tunes))
   tab.visit("/")
   tab
 }

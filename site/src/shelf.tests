@@ -86,6 +86,17 @@ test "with storage full, she can still play, be answered and erase" {
   expect shelved(tab) == "2" and Speaker.reply() == "A4"
 }
 
+test "with storage full, coming back to the tab neither loses a phrase nor revives one" {
+  tab = open_with(["CE"])
+  tab.set_storage_full(true)
+  play(tab, "GAG")
+  wait(1300ms)
+  tab.click("Erase phrase 1")
+  tab.hide()
+  tab.show()
+  expect shelved(tab) == "2"
+}
+
 test "two tabs that are played at once keep both phrases" {
   (one, other) = (open_tab("/"), open_tab("/"))
   play(one, "CD")
