@@ -6,6 +6,7 @@ import ./collection { Collection }
 import ./keyboard { Keyboard }
 import ./library
 import ./loom { Loom }
+import ./memory
 import ./mirror
 import ./reflection { Reflection }
 import ./settings
@@ -16,6 +17,12 @@ import ./synth { Synth }
 import ./welcome { Help }
 
 with Speaker = Synth {}
+
+// Nothing else may play a timed note, so the claims of `mirror.sound` cover them all.
+claim never uses Speaker.play except [mirror.sound]
+
+// However a phrase comes to be erased, the reply that may have borrowed from it goes first.
+claim before memory.Memory.erase(_, _) { mirror.forget called }
 
 view Page() {
   var shows_collection = false

@@ -15,6 +15,24 @@ pub type Exchange {
   pub readonly answer_start: Int,
   pub readonly end: Int,
 }
+  claim is_played_as(@reply.notes, @answer, @answer_start)
+  // The mirror counts as playing, and so can be interrupted, until its last note is over.
+  claim every cue in @answer { cue.end <= @end }
+
+// The cues have the reply's pitches, in its order and in her rhythm. Each is held as long as she
+// held it, except that one may be let go as a splice begins.
+spec fn is_played_as(notes: [Borrowed], cues: [Cue], from: Int) -> Bool {
+  cues.size == notes.size and every i, cue in cues {
+    note = notes[i].note
+    cue.pitch == note.pitch
+      and cue.start == (if i == 0 { from } else { cues[i - 1].start + note.gap })
+      and (cue.end == cue.start + note.hold
+        or (i + 1 < cues.size
+          and not runs_on(notes[i].found, notes[i + 1].found)
+          and cue.end == cues[i + 1].start
+          and cue.end < cue.start + note.hold))
+  }
+}
 
 pub fn Exchange.new(
   call_notes: [Note],
@@ -32,6 +50,8 @@ pub fn Exchange.new(
 // A phrase's last note is often a long one, which would drone on under the passage that's spliced
 // to it. So a note is let go at a splice, unless the next one comes soon enough to make a chord.
 fn answer_cues(notes: [Borrowed], from: Int) -> List<Cue> {
+  claim is_played_as(notes, result, from)
+
   var cues = timeline.cues(notes.map(it => it.note), from)
   for i in passage_starts(notes) {
     if i > 0 and notes[i].note.gap > chord_gap {

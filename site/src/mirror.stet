@@ -54,6 +54,8 @@ fn prepare(call: [Note], number: Int?, pause: Int) -> Exchange {
 }
 
 pub fn interrupt() {
+  claim if old perform.running { Speaker.hush called }
+
   if not perform.running { return }
   perform.stop()
   Speaker.hush()
@@ -61,6 +63,9 @@ pub fn interrupt() {
 
 // A reply that was composed before an erasure may have the erased phrase in it, so it has to go.
 pub fn forget() {
+  claim @latest is none
+  claim if old perform.running { Speaker.hush called }
+
   interrupt()
   @latest = none
 }
@@ -80,6 +85,16 @@ action perform(exchange: Exchange, from: Int) {
 }
 
 fn sound(cues: List<Cue>, voice: Voice) {
+  // The speaker gets each cue once, in order, and nothing else.
+  claim before Speaker.play(heard_as, pitch, _, hold) {
+    heard_as == voice
+      and cues.get(Speaker.play.calls.size) is some(cue)
+      and pitch == cue.pitch
+      and hold == cue.end - cue.start
+  }
+
+  claim if succeeds { Speaker.play.calls.size == cues.size }
+
   for cue in cues {
     await wait_until(cue.start - lookahead)
     Speaker.play(voice, cue.pitch, max(cue.start - elapsed(), 0), cue.end - cue.start)

@@ -5,6 +5,13 @@ pub data Cue { pitch: Pitch, start: Int, end: Int }
 
 // The first note comes at `from`, whatever its gap was in the phrase that it came from.
 pub fn cues(notes: [Note], from: Int) -> List<Cue> {
+  claim result.size == notes.size
+  claim every i, cue in result {
+    cue.pitch == notes[i].pitch
+      and cue.start == (if i == 0 { from } else { result[i - 1].start + notes[i].gap })
+      and cue.end == cue.start + notes[i].hold
+  }
+
   var laid_out = List<Cue>(), start = from
   for i, note in notes {
     if i > 0 { start += note.gap }
