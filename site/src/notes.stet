@@ -31,3 +31,10 @@ pub fn pitch_name(pitch: Pitch) -> Text { "{letters[pitch % 12]}{pitch / 12 - 1}
 expect pitch_name(60) == "C4"
 expect pitch_name(70) == "A♯4"
 expect pitch_name(77) == "F5"
+
+// Equal temperament, with A4 at 440.
+pub fn hertz(pitch: Pitch) -> F64 { 440.0 * 2.0.pow(F64(pitch - 69) / 12.0) }
+
+expect hertz(69) == 440.0
+expect hertz(60).to_fixed(2) == "261.63" and hertz(72).to_fixed(2) == "523.25"
+expect hertz(77).to_fixed(2) == "698.46"

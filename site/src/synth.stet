@@ -2,7 +2,7 @@
 // less and less as it fades, which is how the electric pianos of the 1980s were made.
 import browser
 import random
-import ./notes { Pitch }
+import ./notes { Pitch, hertz }
 import ./speaker { Speaker, Voice }
 
 // The player has a warm electric piano. Her reflection is glassier, and further away.
@@ -114,7 +114,7 @@ fn fading_noise(context: AudioContext) -> AudioBuffer {
 
 fn Room.strike(self, voice: Voice, pitch: Pitch, start: F64) -> Tone {
   timbre = timbre_of(voice)
-  frequency = 440.0 * 2.0.pow(F64(pitch - 69) / 12.0)
+  frequency = hertz(pitch)
   carrier = OscillatorNode(@context, frequency: frequency)
   bender = OscillatorNode(@context, frequency: frequency * timbre.overtone)
 

@@ -1,0 +1,78 @@
+#!/usr/bin/env -S python3 -B
+"""Listens to the built page. `stet test --scripts` runs this. Times are in milliseconds."""
+import math
+import os
+import unittest
+
+from studio import open_studio
+
+# The eighteen keys, from middle C up, with their frequencies from a table of concert pitch.
+KEYS = [f"Key{letter}" for letter in "AWSEDFTGYHUJKOLP"] + ["Semicolon", "Quote"]
+HERTZ = [
+    261.63, 277.18, 293.66, 311.13, 329.63, 349.23, 369.99, 392.00, 415.30,
+    440.00, 466.16, 493.88, 523.25, 554.37, 587.33, 622.25, 659.26, 698.46,
+]
+
+# Levels are shares of the most that a loudspeaker can play.
+AUDIBLE, SILENT = 0.02, 0.001
+
+
+def press(key, start, end):
+    return [(start, "down", key), (end, "up", key)]
+
+
+# A single C, whose reply begins after the usual pause of 1.2 seconds.
+CALL, REPLY_START = press("KeyA", 100, 300), 1500
+
+
+class Sound(unittest.TestCase):
+    @classmethod
+    def setUpClass(cls):
+        opened = open_studio(os.environ["SITE"])
+        cls.studio = opened.__enter__()
+        cls.addClassCleanup(opened.__exit__, None, None, None)
+
+    def assert_in_tune(self, recording, start, hertz):
+        heard = recording.frequency(start)
+        cents = 1200 * math.log2(heard / hertz)
+        self.assertLess(abs(cents), 2, f"heard {heard:.2f} Hz in place of {hertz}")
+
+    def test_every_key_is_in_tune(self):
+        starts = [100 + 600 * i for i in range(len(KEYS))]
+        steps = [step for key, at in zip(KEYS, starts) for step in press(key, at, at + 500)]
+        recording = self.studio.record(11, steps)
+        for start, hertz in zip(starts, HERTZ):
+            self.assert_in_tune(recording, start + 240, hertz)
+
+    def test_every_note_of_the_mirror_is_in_tune(self):
+        scale = [(pitch, 600, 500) for pitch in [*range(60, 78), 60]]
+        recording = self.studio.record(13, CALL, [scale])
+        for i, hertz in enumerate(HERTZ[1:] + HERTZ[:1]):
+            self.assert_in_tune(recording, REPLY_START + 600 * i + 240, hertz)
+
+    def test_a_key_sounds_until_it_is_let_go(self):
+        recording = self.studio.record(3, press("KeyH", 100, 1600))
+        self.assertLess(recording.peak(0, 100), SILENT)
+        self.assertGreater(recording.peak(100, 130), AUDIBLE)
+        self.assertGreater(recording.peak(1570, 1600), AUDIBLE)
+        self.assertLess(recording.peak(2100, 3000), SILENT)
+
+    def test_a_reply_sounds_in_her_rhythm(self):
+        recording = self.studio.record(6, CALL, [[(60, 0, 100), (64, 300, 200), (67, 1000, 1500)]])
+        for offset, hold in [(0, 200), (1000, 1500)]:
+            start, end = REPLY_START + offset, REPLY_START + offset + hold
+            self.assertLess(recording.peak(start - 200, start), SILENT)
+            self.assertGreater(recording.peak(start, start + 30), AUDIBLE)
+            self.assertGreater(recording.peak(end - 30, end), AUDIBLE)
+            self.assertLess(recording.peak(end + 600, end + 800), SILENT)
+
+    def test_a_chord_does_not_clip_and_its_echo_dies_away(self):
+        steps = [step for key in ["KeyA", "KeyD", "KeyG", "KeyK"] for step in press(key, 100, 600)]
+        recording = self.studio.record(4, steps, has_echo=True)
+        self.assertLess(recording.peak(0, 4000), 1)
+        self.assertGreater(recording.peak(1450, 1750), SILENT)
+        self.assertLess(recording.peak(3000, 4000), SILENT)
+
+
+if __name__ == "__main__":
+    unittest.main()

@@ -1,0 +1,156 @@
+"""Plays the built page in Chromium, and records what it sends to the loudspeaker."""
+import array
+import base64
+import cmath
+import contextlib
+import functools
+import http.server
+import json
+import math
+import os
+import pathlib
+import shutil
+import subprocess
+import tempfile
+import threading
+
+RATE = 32000
+
+
+class Recording:
+    """Times are in milliseconds since the page opened, and samples run from -1 to 1."""
+
+    def __init__(self, samples):
+        self.samples = samples
+
+    def between(self, start, end):
+        part = self.samples[start * RATE // 1000:end * RATE // 1000]
+        assert len(part) == (end - start) * RATE // 1000, "that's past the end of the recording"
+        return part
+
+    def peak(self, start, end):
+        return max(map(abs, self.between(start, end)))
+
+    def frequency(self, start):
+        """The lowest strong partial in the 256 ms from `start`, in hertz."""
+        part = self.between(start, start + 256)
+        tapered = [x * math.sin(math.pi * i / len(part)) ** 2 for i, x in enumerate(part)]
+        sizes = [abs(x) for x in fourier(tapered)[:len(part) // 2]]
+        strong = max(sizes) / 5
+        assert strong > 1, f"there's no note at {start} ms"
+        top = next(i for i in range(1, len(sizes) - 1) if sizes[i] > max(strong, sizes[i + 1]))
+
+        # A parabola through the three tallest bins finds the peak between them.
+        left, middle, right = (math.log(size) for size in sizes[top - 1:top + 2])
+        return (top + (left - right) / (left - 2 * middle + right) / 2) * RATE / len(part)
+
+
+def fourier(xs):
+    if len(xs) == 1:
+        return xs
+    evens = fourier(xs[::2])
+    odds = [x * cmath.exp(-2j * math.pi * i / len(xs)) for i, x in enumerate(fourier(xs[1::2]))]
+    return [a + b for a, b in zip(evens, odds)] + [a - b for a, b in zip(evens, odds)]
+
+
+class Studio:
+    """Speaks Chromium's DevTools protocol, over a pair of pipes."""
+
+    def __init__(self, browser, address):
+        self.browser, self.address = browser, address
+        self.last_id, self.session = 0, None
+
+    def send(self, method, **params):
+        self.last_id += 1
+        message = {"id": self.last_id, "method": method, "params": params}
+        if self.session:
+            message["sessionId"] = self.session
+        self.browser.stdin.write(json.dumps(message).encode() + b"\0")
+        self.browser.stdin.flush()
+        answer = self.receive(lambda it: it.get("id") == self.last_id)
+        assert "error" not in answer, answer
+        return answer["result"]
+
+    def receive(self, is_wanted):
+        while True:
+            text = bytearray()
+            while (byte := self.browser.stdout.read(1)) != b"\0":
+                assert byte, "Chromium has stopped"
+                text += byte
+            if is_wanted(message := json.loads(text)):
+                return message
+
+    def evaluate(self, script):
+        answer = self.send("Runtime.evaluate", expression=script, awaitPromise=True)
+        assert "exceptionDetails" not in answer, answer
+        return answer["result"].get("value")
+
+    def record(self, seconds, steps, phrases=(), has_echo=False):
+        """Opens the page with these phrases kept, which are lists of (pitch, gap, hold).
+
+        A step is (time, "down", a key's code), (time, "up", its code) or (time, "click", a label).
+        The hall's echo is left out unless it's asked for, so that silence can be measured.
+        """
+        saved = json.dumps({"phrases": [
+            {"number": i + 1, "notes": [dict(zip(("pitch", "gap", "hold"), it)) for it in notes]}
+            for i, notes in enumerate(phrases)
+        ]})
+        options = json.dumps({"saved": saved, "seconds": seconds, "rate": RATE, "hasEcho": has_echo})
+        booth = pathlib.Path(__file__).with_name("booth.js").read_text()
+
+        tab = self.send("Target.createTarget", url="about:blank")["targetId"]
+        self.session = self.send("Target.attachToTarget", targetId=tab, flatten=True)["sessionId"]
+        try:
+            self.send("Page.enable")
+            self.send("Page.addScriptToEvaluateOnNewDocument", source=f"{booth}openBooth({options})")
+            self.send("Page.navigate", url=self.address)
+            self.receive(lambda it: it.get("method") == "Page.loadEventFired")
+            for time, kind, target in sorted(steps):
+                self.evaluate(f"booth.runUntil({time})")
+                if kind == "click":
+                    self.evaluate(f"document.querySelector('[aria-label=\"{target}\"]').click()")
+                else:
+                    event = {"down": "rawKeyDown", "up": "keyUp"}[kind]
+                    self.send("Input.dispatchKeyEvent", type=event, code=target, key=target)
+            return Recording(array.array("f", base64.b64decode(self.evaluate("booth.finish()"))))
+        finally:
+            self.session = None
+            self.send("Target.closeTarget", targetId=tab)
+
+
+class QuietHandler(http.server.SimpleHTTPRequestHandler):
+    def log_message(self, *_):
+        pass
+
+
+def find_chromium():
+    names = [os.environ.get("CHROME"), os.environ.get("CHROME_PATH")]
+    for name in names + ["chromium", "chromium-browser", "google-chrome", "chrome-headless-shell"]:
+        if name and shutil.which(name):
+            return shutil.which(name)
+    raise SystemExit("This needs Chromium, on PATH or in CHROME_PATH.")
+
+
+@contextlib.contextmanager
+def open_studio(site, time_limit=300):
+    server = http.server.ThreadingHTTPServer(
+        ("127.0.0.1", 0), functools.partial(QuietHandler, directory=site))
+    threading.Thread(target=server.serve_forever, daemon=True).start()
+    with tempfile.TemporaryDirectory(ignore_cleanup_errors=True) as profile:
+        # Chromium expects the pipes as files 3 and 4. Its sandbox can't start in most containers,
+        # and it loads nothing but this project's own page.
+        browser = subprocess.Popen(
+            ["sh", "-c", 'exec "$@" 3<&0 4>&1 </dev/null >/dev/null 2>&1', "sh", find_chromium(),
+             "--headless", "--no-sandbox", "--remote-debugging-pipe", f"--user-data-dir={profile}",
+             "--disable-background-networking", "--no-first-run"],
+            stdin=subprocess.PIPE, stdout=subprocess.PIPE)
+        watchdog = threading.Timer(time_limit, browser.terminate)
+        watchdog.start()
+        try:
+            yield Studio(browser, f"http://127.0.0.1:{server.server_port}/")
+        finally:
+            watchdog.cancel()
+            browser.terminate()
+            browser.communicate()
+            server.shutdown()
+            server.server_close()

@@ -1,0 +1,55 @@
+// Runs in the page before its own script. It puts the page's timers and its Web Audio on one clock,
+// which moves only when the test says so. A recording is then the same on a slow machine.
+function openBooth({ saved, seconds, rate, hasEcho }) {
+  localStorage.setItem("phrases", saved);
+
+  const audio = new OfflineAudioContext(1, seconds * rate, rate);
+  const resume = audio.resume.bind(audio);
+  Object.defineProperty(audio, "state", { value: "running" });
+  window.AudioContext = function () { return audio; };
+  if (!hasEcho) window.ConvolverNode = function () { return new GainNode(audio, { gain: 0 }); };
+
+  let now = 0, lastTimer = 0;
+  const timers = new Map();
+  const realTimeout = setTimeout.bind(window);
+  performance.now = () => now;
+  window.setTimeout = (run, delay = 0, ...values) => {
+    timers.set(++lastTimer, { due: now + delay, run: () => run(...values) });
+    return lastTimer;
+  };
+  window.requestAnimationFrame = (run) => setTimeout(() => run(now), 100);
+  window.clearTimeout = window.cancelAnimationFrame = (timer) => timers.delete(timer);
+
+  // Sound is made in blocks of 128 samples, and can only be paused between them.
+  const block = 128 / rate * 1000;
+  let rendering = null;
+  async function renderUntil(time) {
+    if (time <= now) return;
+    const paused = audio.suspend((time - block / 2) / 1000);
+    if (rendering) resume(); else rendering = audio.startRendering();
+    await paused;
+    now = time;
+  }
+
+  async function runUntil(end) {
+    do {
+      await new Promise(realTimeout);
+      const next = Math.min(end, ...[...timers.values()].map((timer) => timer.due));
+      await renderUntil(Math.ceil(next / block) * block);
+      for (const [id, timer] of [...timers]) {
+        if (timer.due <= now && timers.delete(id)) timer.run();
+      }
+    } while (now < end);
+    await new Promise(realTimeout);
+  }
+
+  // Returns the samples as 32-bit floats, in base64.
+  async function finish() {
+    await runUntil(seconds * 1000 - block);
+    resume();
+    const bytes = new Uint8Array((await rendering).getChannelData(0).buffer);
+    return btoa(Array.from(bytes, (byte) => String.fromCharCode(byte)).join(""));
+  }
+
+  window.booth = { runUntil, finish };
+}
