@@ -24,6 +24,11 @@ def press(key, start, end):
 # A single C, whose reply begins after the usual pause of 1.2 seconds.
 CALL, REPLY_START = press("KeyA", 100, 300), 1500
 
+# The reply to that is E, G, B and D, which pile up. By CUT, E and G are sounding, the synthesizer
+# has been given B but hasn't begun it, and D is still to come.
+PILE = [(60, 0, 100), (64, 300, 4000), (67, 100, 4000), (71, 500, 4000), (74, 600, 4000)]
+CUT = REPLY_START + 560
+
 
 class Sound(unittest.TestCase):
     @classmethod
@@ -65,6 +70,34 @@ class Sound(unittest.TestCase):
             self.assertGreater(recording.peak(start, start + 30), AUDIBLE)
             self.assertGreater(recording.peak(end - 30, end), AUDIBLE)
             self.assertLess(recording.peak(end + 600, end + 800), SILENT)
+
+    def test_a_reply_that_is_left_alone_sounds_on(self):
+        recording = self.studio.record(4, CALL, [PILE])
+        self.assertGreater(recording.peak(CUT + 150, CUT + 200), AUDIBLE)
+        self.assertGreater(recording.peak(3950, 4000), AUDIBLE)
+
+    def test_escape_or_an_erasure_silences_a_reply_at_once(self):
+        for step in [(CUT, "down", "Escape"), (CUT, "click", "Erase phrase 1")]:
+            with self.subTest(step):
+                recording = self.studio.record(4, CALL + [step], [PILE])
+                self.assertGreater(recording.peak(CUT - 30, CUT), AUDIBLE)
+                self.assertLess(recording.peak(CUT + 150, 4000), SILENT)
+
+    def test_an_erasure_silences_a_phrase_that_is_being_played_again(self):
+        steps = [(100, "click", "Play phrase 1"), (960, "click", "Erase phrase 1")]
+        recording = self.studio.record(3, steps, [PILE])
+        self.assertGreater(recording.peak(930, 960), AUDIBLE)
+        self.assertLess(recording.peak(1110, 3000), SILENT)
+
+    def test_playing_over_a_reply_leaves_only_her_own_note(self):
+        recording = self.studio.record(4, CALL + press("Quote", CUT, CUT + 500), [PILE])
+        self.assert_in_tune(recording, CUT + 240, HERTZ[-1])
+        self.assertLess(recording.peak(CUT + 1100, 4000), SILENT)
+
+    def test_the_reply_after_an_interruption_sounds(self):
+        steps = CALL + [(CUT, "down", "Escape")] + press("KeyJ", 2400, 2600)
+        recording = self.studio.record(5, steps, [PILE])
+        self.assert_in_tune(recording, 2600 + 1200 + 240, HERTZ[14])
 
     def test_a_chord_does_not_clip_and_its_echo_dies_away(self):
         steps = [step for key in ["KeyA", "KeyD", "KeyG", "KeyK"] for step in press(key, 100, 600)]

@@ -64,6 +64,8 @@ fn schedule(voice: Voice, pitch: Pitch, delay: Int, hold: Int) {
 }
 
 fn cut_scheduled() {
+  claim if succeeds { Tone.cut.calls.size == old @scheduled.size }
+
   for it in @scheduled { it.tone.cut() }
   @scheduled.clear()
 }
