@@ -17,6 +17,11 @@ test "a long note is let go at a splice, but not within a passage or a chord" {
   expect exchange.end == 2310
 }
 
+test "a chord that's slightly rolled is still held across a splice" {
+  expect exchange_of([borrowed(1, 1, 0), borrowed(2, 3, 50)]).answer.map(cue => cue.end)
+    == [1900, 1950]
+}
+
 test "a jump within one phrase is a splice too" {
   expect passage_starts([
     borrowed(1, 1, 0), borrowed(1, 2, 0), borrowed(1, 1, 0), borrowed(2, 2, 0),

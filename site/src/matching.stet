@@ -106,6 +106,10 @@ pub fn longest_matches(phrases: [Phrase], context: [Pitch]) -> List<Match> {
 
 // Whether any kept phrase goes on from this pitch.
 pub fn can_continue_from(phrases: [Phrase], pitch: Pitch) -> Bool {
+  claim result == any phrase in phrases {
+    any next in 1..phrase.notes.size { phrase.notes[next - 1].pitch == pitch }
+  }
+
   not longest_matches(phrases, [pitch]).is_empty()
 }
 

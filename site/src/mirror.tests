@@ -75,14 +75,21 @@ test "the longest match is found in the oldest, a middle or the newest of 200 ph
   expect caption(tab).starts_with("The mirror borrowed from phrase {place + 1}.")
 }
 
-// The two phrases differ only in their first note and their last, and the wrong one is favored.
-test "the first note of a reply follows from all of a long call" {
+// The first two phrases differ only in their first note and their last, and the wrong one is
+// favored. The third is the call.
+test "the first note of a reply follows from all of a long call, played or replayed" {
   trill = "DE".repeat(30)
-  tab = open_with(["G{trill}B", "C{trill}F"])
+  tab = open_with(["G{trill}B", "C{trill}F", "C{trill}"])
   tab.set_frame_rate(4)
   tab.click("Favor phrase 1")
-  play(tab, "C{trill}")
-  wait(1300ms)
+  if each(true, false) {
+    play(tab, "C{trill}")
+    wait(1300ms)
+  } else {
+    tab.click("Play phrase 3")
+    wait(18_800ms)
+  }
+
   expect Speaker.reply() == "F4"
   expect caption(tab) == "Your last 61 notes are in phrase 2, so the mirror carries on from there."
 }
@@ -170,6 +177,14 @@ test "a kept phrase can be played again for a reply, and isn't kept twice" {
   expect Speaker.heard
     == ["player C4", "player D4", "player E4", "player F4", "mirror G4", "mirror B4"]
   expect shelved(tab) == "1 2"
+}
+
+test "playing a kept phrase hushes the reply that's under way" {
+  tab = open_with(tunes)
+  play(tab, "CD")
+  wait(1300ms)
+  tab.click("Play phrase 2")
+  expect Speaker.heard.last_items(3) == ["mirror E4", "hush", "player A4"]
 }
 
 test "playing a kept phrase in the middle of a new one keeps both, and answers only the first" {

@@ -36,6 +36,19 @@ test "it splices wherever phrases share as many notes as are within reach" {
   expect replies(["CDEFGAB", "cDEFGAd"], "CD", :everything) == ["EFGAB"]
 }
 
+// The claims read these limits from the same table as the code, so only a test can pin them.
+test "each reach splices at just its own number of shared notes, and no fewer" {
+  (reach, count) = each((Reach.two, 2), (Reach.three, 3), (Reach.five, 5))
+  (enough, too_few) = ("DEFGA"[..count], "DEFGA"[..count - 1])
+  expect replies(["C{enough}c", "B{enough}d"], "C", reach) == ["{enough}c", "{enough}d"]
+  expect replies(["C{too_few}c", "B{too_few}d"], "C", reach) == ["{too_few}c"]
+}
+
+test "with no limit on its reach, even forty shared notes aren't enough for a splice" {
+  trill = "DE".repeat(20)
+  expect replies(["C{trill}c", "B{trill}d"], "C", :everything) == ["{trill}c"]
+}
+
 test "it doesn't hop between phrases while they agree" {
   for seed in 0..50 {
     reply = compose(phrases_of(["CDEFGAB", "CDEFGAB"]), pitches("C"), :two, seed)
@@ -46,6 +59,10 @@ test "it doesn't hop between phrases while they agree" {
 test "a tune that could go round forever rests where its phrase ends" {
   reply = compose(phrases_of(["CDEFGC"]), pitches("C"), :three, 1)
   expect played(reply) == "DEFGCDEFGCDEFGC" and reply.ending == :rested
+}
+
+test "the shortest turn is twelve notes" {
+  expect played(compose(phrases_of(["CC"]), pitches("C"), :three, 1)) == "C".repeat(12)
 }
 
 test "a longer call gets a longer reply, up to a limit" {

@@ -1,6 +1,6 @@
 import test_tabs { role, wait }
 import ./listener { Listener }
-import ./player { open_with, play, shelved }
+import ./player { caption, open_with, play, shelved }
 import ./speaker { Speaker }
 
 with test_tabs, Speaker = Listener {}
@@ -31,4 +31,17 @@ test "phrases that share two notes are spliced only if it keeps no more than two
 
   expect Speaker.reply().starts_with("E4 F4")
   expect Speaker.reply().contains("C5") == is_spliced
+}
+
+// The first phrase runs out after six notes that the second shares, so the caption tells how many
+// of them the mirror had in mind.
+test "the mirror keeps as many notes in mind as its button says, even after a reload" {
+  (label, count) = each(("2", 2), ("3", 3), ("5", 5), ("All", 6))
+  tab = open_with(["CDEFGAB", "cDEFGABd"])
+  tab.set_frame_rate(20)
+  tab.click(role(:button, label))
+  tab.reload()
+  play(tab, "C")
+  wait(3100ms)
+  expect caption(tab) == "It splices into phrase 2, after {count} shared notes."
 }

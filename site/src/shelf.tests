@@ -31,6 +31,15 @@ test "it isn't a pause while any key is down" {
   expect notes_of(tab, 1) == "C4 E4 G4"
 }
 
+test "a long phrase is kept whole" {
+  tab = open_tab("/")
+  tab.set_frame_rate(1)
+  play(tab, "CDEG".repeat(30))
+  wait(1300ms)
+  tab.reload()
+  expect notes_of(tab, 1) == "C4 D4 E4 G4 ".repeat(30).trim()
+}
+
 test "a single note isn't kept" {
   tab = open_tab("/")
   play(tab, "C")
@@ -56,6 +65,18 @@ test "an erased phrase leaves storage at once, and Undo brings it back" {
   expect not (tab.stored(:local, "phrases") else "").contains(`"pitch":65`)
   tab.click("Undo")
   expect shelved(tab) == "1 2 3" and notes_of(tab, 2) == "E4 F4"
+}
+
+test "Undo is offered for six seconds, and brings back the star too" {
+  tab = open_with(["CD", "EF"])
+  tab.click("Favor phrase 1")
+  tab.click("Erase phrase 1")
+  wait(5900ms)
+  tab.click("Undo")
+  expect tab.attribute("Favor phrase 1", "aria-pressed") == "true"
+  tab.click("Erase phrase 2")
+  wait(7s)
+  expect shelved(tab) == "1" and not tab.is_visible("Undo")
 }
 
 test "a double click erases one phrase, and not the one that slides into its place" {
