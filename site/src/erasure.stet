@@ -55,6 +55,7 @@ pub fn live_through(history: History) -> Mirrors {
   proof only_one_goes(mirrors.forgetful, extra)
   mirrors.forgetful.erase(number)
   for step in history.afterward {
+    // From here on, only the phrases' numbers can tell the two apart.
     invariant sound_alike(mirrors.forgetful.phrases, mirrors.innocent.phrases)
 
     mirrors.step_together(step)

@@ -117,10 +117,6 @@ pub proof fn matching_ignores_numbers(these: [Phrase], those: [Phrase], context:
   require sound_alike(these, those)
   claim longest_matches(these, context) == longest_matches(those, context)
 
-  prove every found: Match {
-    is_match(these, context, found) == is_match(those, context, found)
-  }
-
   same_members_sorted(
     longest_matches(these, context),
     longest_matches(those, context),

@@ -92,18 +92,6 @@ pub proof fn only_one_goes(memory: Memory, place: Int) {
   require 0 <= place < memory.phrases.size
   claim memory.phrases.filter(phrase => phrase.number != memory.phrases[place].number)
     == memory.phrases[..place] + memory.phrases[place + 1..]
-
-  phrases = memory.phrases
-  number = phrases[place].number
-  prove phrases == phrases[..place] + [phrases[place]] + phrases[place + 1..]
-  filter_all(phrases[..place], phrase => phrase.number != number)
-  filter_all(phrases[place + 1..], phrase => phrase.number != number)
-  filter_join(phrases[..place], [phrases[place]], phrase => phrase.number != number)
-  filter_join(
-    phrases[..place] + [phrases[place]],
-    phrases[place + 1..],
-    phrase => phrase.number != number,
-  )
 }
 
 // Undo, straight after an erasure, leaves the memory just as it was.
