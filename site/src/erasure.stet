@@ -4,18 +4,17 @@ import ./memory { Memory, only_one_goes }
 import ./notes { Note, Pitch, sound_alike }
 import ./reply { Reach, compose, composing_ignores_numbers, is_same_music }
 
-// What she does at both mirrors. `place` counts from the oldest of the phrases that both have.
-type Step = keep(notes: List<Note>) | favor(place: Size, is_favored: Bool) | erase(place: Size)
+// What she does at both mirrors. `place` counts from the oldest of the phrases that both have, and
+// `favor_extra` is for the phrase that only one has.
+type Step =
+  | keep(notes: List<Note>)
+  | favor(place: Size, is_favored: Bool)
+  | erase(place: Size)
+  | favor_extra(is_favored: Bool)
 
-// Both start from the same memory. She plays `notes` to just one of them, and may favor it. Then
-// she takes some steps, erases that phrase, and takes some more.
-pub data History {
-  before: Memory,
-  notes: List<Note>,
-  is_favored: Bool,
-  meanwhile: List<Step>,
-  afterward: List<Step>,
-}
+// Both start from the same memory. She plays `notes` to just one of them. Then she takes some
+// steps, erases that phrase, and takes some more.
+pub data History { before: Memory, notes: List<Note>, meanwhile: List<Step>, afterward: List<Step> }
 
 pub data Mirrors { forgetful: Memory, innocent: Memory }
 
@@ -44,12 +43,14 @@ pub fn live_through(history: History) -> Mirrors {
 
   var mirrors = Mirrors { forgetful: history.before, innocent: history.before }
   number = mirrors.forgetful.keep(history.notes)
-  mirrors.forgetful.set_favored(number, history.is_favored)
   var extra = history.before.phrases.size
   for step in history.meanwhile {
     invariant mirrors.differ_only_at(extra) and mirrors.forgetful.phrases[extra].number == number
 
-    extra = mirrors.step_around(extra, step)
+    match step {
+      :favor_extra(is_favored) => mirrors.forgetful.set_favored(number, is_favored)
+      else => extra = mirrors.step_around(extra, step)
+    }
   }
 
   proof only_one_goes(mirrors.forgetful, extra)

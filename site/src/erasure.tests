@@ -11,8 +11,9 @@ test "the two mirrors end up with the same phrases, under other numbers" {
   mirrors = live_through(History {
     before,
     notes: tune("cd"),
-    is_favored: true,
-    meanwhile: [:keep(tune("EF")), :keep(tune("FG")), :erase(0), :favor(1, true)],
+    meanwhile: [
+      :keep(tune("EF")), :keep(tune("FG")), :erase(0), :favor_extra(true), :favor(1, true),
+    ],
     afterward: [:keep(tune("GA")), :erase(2), :favor(0, true)],
   })
 
