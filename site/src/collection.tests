@@ -1,4 +1,4 @@
-import test_tabs { css, wait }
+import test_tabs { BrowserTab, css, wait }
 import ./listener { Listener }
 import ./player { open_with, play, shelved }
 import ./speaker { Speaker }
@@ -51,4 +51,28 @@ test "erasing everything stops a reply that's under way" {
   tab.click("Erase them")
   wait(3s)
   expect Speaker.reply() == "D4"
+}
+
+fn erase_everything(tab: BrowserTab) {
+  tab.click(css("header button", showing: "phrase"))
+  tab.click("Erase all")
+  tab.click("Erase them")
+  tab.click("Close")
+}
+
+test "erasing everything withdraws the Undo of an earlier erasure" {
+  tab = open_with(["CDE", "FGA"])
+  tab.click("Erase phrase 1")
+  expect tab.is_visible("Undo")
+  erase_everything(tab)
+  expect not tab.is_visible("Undo")
+}
+
+test "erasing everything takes the phrase that she has only just played" {
+  tab = open_with(["CDE"])
+  tab.click("2.5 s")
+  play(tab, "GAG")
+  erase_everything(tab)
+  wait(5s)
+  expect shelved(tab) == "" and Speaker.reply() == ""
 }
