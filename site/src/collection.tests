@@ -1,6 +1,6 @@
-import test_tabs { BrowserTab, css, wait }
+import test_tabs { BrowserTab, css, open_tab, wait }
 import ./listener { Listener }
-import ./player { open_with, play, shelved }
+import ./player { open_with, play, saved_text, shelved }
 import ./speaker { Speaker }
 
 with test_tabs, Speaker = Listener {}
@@ -75,4 +75,53 @@ test "erasing everything takes the phrase that she has only just played" {
   erase_everything(tab)
   wait(5s)
   expect shelved(tab) == "" and Speaker.reply() == ""
+}
+
+// What may be going on when she erases everything.
+type Doing = playing | holding | pausing | erasing | replaying | favoring
+
+test "whatever came before it, nothing that she had played outlasts erasing everything" (
+  doings: [Doing; 4],
+  had_unreadable_text: Bool,
+) {
+  set_time_limit(120s)
+  tab = open_with([])
+  tab.set_frame_rate(1)
+  if had_unreadable_text { tab.store(:local, "phrases", saved_text(["GAG"]) + "!") }
+  for _ in 0..5 {
+    play(tab, "GAG")
+    wait(1300ms)
+  }
+
+  tab.click("2.5 s")
+  for doing in doings {
+    number = tab.texts(css(".listen"))[0]
+    match doing {
+      :playing => play(tab, "GAG")
+      :holding => tab.key_down("k")
+      :pausing => wait(2600ms)
+      :erasing => tab.click("Erase phrase {number}")
+      :replaying => tab.click("Play phrase {number}")
+      :favoring => tab.click("Favor phrase {number}")
+    }
+  }
+
+  erase_everything(tab)
+  Speaker.mirrored.clear()
+  expect tab.count("Undo") == 0
+  if doings.has(:holding) { tab.key_up("k") }
+  play(tab, "G")
+  wait(10s)
+  expect Speaker.reply() == "" and tab.is_visible("0 phrases")
+  for key in tab.stored_keys(:local) {
+    expect not (tab.stored(:local, key) else "").contains("pitch")
+  }
+}
+
+test "erasing everything in one tab withdraws the Undo in another" {
+  tab = open_with(["CDE", "FGA"])
+  other = open_tab("/")
+  tab.click("Erase phrase 1")
+  erase_everything(other)
+  expect not tab.is_visible("Undo")
 }
