@@ -1,20 +1,10 @@
 // A kept phrase, with its picture and its buttons.
 import icons { Icon }
-import widgets/toasts
 import ./library
 import ./mirror
 import ./notes { Phrase, pitch_name }
 import ./roll
 import ./session
-
-action erase(phrase: Phrase) {
-  overlap if running
-
-  library.erase(phrase.number)
-  if await toasts.show_with_button("Phrase {phrase.number} is erased.", "Undo", duration: 6s) {
-    library.restore(phrase)
-  }
-}
 
 // Whether this is one of the notes by which the mirror recognized the call.
 fn is_matched(number: Int, note: Int) -> Bool {
@@ -60,7 +50,7 @@ pub view Card(phrase: Phrase, on.play) {
         class="plain"
         aria-label="Erase phrase {phrase.number}"
         data-tip="Erase it"
-        on.click={erase(phrase)}
+        on.click={library.erase(phrase)}
       >
         <Icon name={icons.x}/>
       </button>

@@ -80,25 +80,17 @@ test "erasing everything takes the phrase that she has only just played" {
 // What may be going on when she erases everything.
 type Doing = playing | holding | pausing | erasing | replaying | favoring
 
-test "whatever came before it, nothing that she had played outlasts erasing everything" (
-  doings: [Doing; 4],
-  had_unreadable_text: Bool,
-) {
+test "whatever came before it, nothing that she had played outlasts erasing everything" {
   set_time_limit(120s)
-  tab = open_with([])
+  doings = [(each(Doing.all), "a"), (each(Doing.all), "s")]
+  tab = open_with(["GAG", "GBG", "GCG"])
   tab.set_frame_rate(1)
-  if had_unreadable_text { tab.store(:local, "phrases", saved_text(["GAG"]) + "!") }
-  for _ in 0..5 {
-    play(tab, "GAG")
-    wait(1300ms)
-  }
-
   tab.click("2.5 s")
-  for doing in doings {
+  for (doing, key) in doings {
     number = tab.texts(css(".listen"))[0]
     match doing {
       :playing => play(tab, "GAG")
-      :holding => tab.key_down("k")
+      :holding => tab.key_down(key)
       :pausing => wait(2600ms)
       :erasing => tab.click("Erase phrase {number}")
       :replaying => tab.click("Play phrase {number}")
@@ -109,13 +101,28 @@ test "whatever came before it, nothing that she had played outlasts erasing ever
   erase_everything(tab)
   Speaker.mirrored.clear()
   expect tab.count("Undo") == 0
-  if doings.has(:holding) { tab.key_up("k") }
+  for (doing, key) in doings {
+    if doing == :holding { tab.key_up(key) }
+  }
+
   play(tab, "G")
   wait(10s)
-  expect Speaker.reply() == "" and tab.is_visible("0 phrases")
-  for key in tab.stored_keys(:local) {
-    expect not (tab.stored(:local, key) else "").contains("pitch")
-  }
+  expect Speaker.reply() == "" and tab.is_visible("0 phrases") and not stores_notes(tab)
+}
+
+fn stores_notes(tab: BrowserTab) -> Bool {
+  tab.stored_keys(:local).any(key => (tab.stored(:local, key) else "").contains("pitch"))
+}
+
+test "erasing everything takes saved text that couldn't be read, or only in part" {
+  tab = open_tab("/")
+  text = saved_text(["GAG"])
+  tab.store(:local, "phrases", each(text + "!", text.replace(`"gap"`, `"force":1,"gap"`)))
+  play(tab, "CD")
+  wait(1300ms)
+  expect tab.stored_keys(:local).size == 2 and stores_notes(tab)
+  erase_everything(tab)
+  expect not stores_notes(tab)
 }
 
 test "erasing everything in one tab withdraws the Undo in another" {

@@ -1,11 +1,12 @@
 // The kept phrases, as they're saved in this browser.
 import storage
+import widgets/toasts
 import ./memory { Memory }
 import ./mirror
 import ./notes { Note, Phrase }
+import ./session
 
-// Another tab may have erased a phrase that this one is in the middle of borrowing.
-live saved = storage.slot("phrases", Memory(), on.outside_change: mirror.forget())
+live saved = storage.slot("phrases", Memory(), on.outside_change: drop_copies())
 
 pub live phrases = @saved.value.phrases
 
@@ -15,17 +16,35 @@ pub fn set_favored(number: Int, is_favored: Bool) {
   @saved.change(it => it.set_favored(number, is_favored))
 }
 
-pub fn erase(number: Int) {
+pub fn erase(phrase: Phrase) {
   mirror.forget()
-  @saved.change(it => it.erase(number))
+  @saved.change(it => it.erase(phrase.number))
+  offer_undo(phrase)
+}
+
+action offer_undo(phrase: Phrase) {
+  overlap if running
+
+  if await toasts.show_with_button("Phrase {phrase.number} is erased.", "Undo", duration: 6s) {
+    @saved.change(it => it.restore(phrase))
+  }
 }
 
 pub fn erase_all() {
-  mirror.forget()
+  drop_copies()
+  session.drop_phrase()
   @saved.set(Memory())
+
+  // A slot sets aside any text that it couldn't read, or read only in part.
+  for key in ["phrases.unread", "phrases.replaced"] { _ = Storage.set(:local, key, none) }
 }
 
-pub fn restore(phrase: Phrase) { @saved.change(it => it.restore(phrase)) }
+// A reply and an Undo each hold notes of their own. Those mustn't outlast "Erase all", or a change
+// in another tab, which may have been one.
+fn drop_copies() {
+  mirror.forget()
+  offer_undo.stop()
+}
 
 // A tab that's frozen, or that she has left by a link, doesn't hear of another tab's erasures.
 task catch_up_on_return {

@@ -69,6 +69,13 @@ pub fn replay(phrase: Phrase) {
   mirror.replay(phrase)
 }
 
+// Whatever she's in the middle of playing is neither kept nor answered.
+pub fn drop_phrase() {
+  release_all()
+  wait_for_pause.stop()
+  @current = Take()
+}
+
 // Returns the phrase's notes, and its number if it's kept. A single note has no pair in it for the
 // mirror to borrow, so that's answered but not kept.
 fn end_phrase() -> (List<Note>, Int?) {
