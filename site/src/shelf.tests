@@ -20,6 +20,14 @@ test "a pause ends a phrase, which is still there after a reload" {
   expect notes_of(tab, 1) == "C4 D4 E4" and notes_of(tab, 2) == "G4 A4"
 }
 
+test "a phrase is kept if she reloads before its pause is over" {
+  tab = open_tab("/")
+  play(tab, "CDE")
+  wait(500ms)
+  tab.reload()
+  expect shelved(tab) == "1" and notes_of(tab, 1) == "C4 D4 E4"
+}
+
 test "it isn't a pause while any key is down" {
   tab = open_tab("/")
   tab.key_down("a")
