@@ -43,7 +43,7 @@ pub fn release(grip: Grip) {
   if @held.has(pitch) { return }
   Speaker.release(pitch)
   @current.release(pitch, now())
-  if @grips.is_empty() { wait_for_pause() }
+  if @grips.is_empty() and @is_recording { wait_for_pause() }
 }
 
 pub fn release_all() {
@@ -61,12 +61,16 @@ action wait_for_pause() {
   mirror.answer(notes, number, pause)
 }
 
-// Whatever she was in the middle of playing is kept first, though it gets no reply.
 pub fn replay(phrase: Phrase) {
   release_all()
+  cut_phrase_short()
+  mirror.replay(phrase)
+}
+
+// Whatever she's in the middle of playing is kept, though it gets no reply.
+fn cut_phrase_short() {
   wait_for_pause.stop()
   _ = end_phrase()
-  mirror.replay(phrase)
 }
 
 // Whatever she's in the middle of playing is neither kept nor answered.
@@ -99,5 +103,13 @@ task release_on_leaving {
   loop {
     await Window.wait_for(["blur"])
     release_all()
+  }
+}
+
+// A page that's hidden may be closed or discarded before her pause is over.
+task keep_on_leaving {
+  loop {
+    await Window.wait_for(["visibilitychange", "pagehide"])
+    cut_phrase_short()
   }
 }
