@@ -10,6 +10,7 @@ import math
 import os
 import pathlib
 import shutil
+import signal
 import subprocess
 import tempfile
 import threading
@@ -85,6 +86,25 @@ class Studio:
         assert "exceptionDetails" not in answer, answer
         return answer["result"].get("value")
 
+    def open_page(self, first_script=""):
+        tab = self.send("Target.createTarget", url="about:blank")["targetId"]
+        self.session = self.send("Target.attachToTarget", targetId=tab, flatten=True)["sessionId"]
+        self.send("Page.enable")
+        self.send("Page.addScriptToEvaluateOnNewDocument", source=first_script)
+        self.send("Page.navigate", url=self.address)
+        self.receive(lambda it: it.get("method") == "Page.loadEventFired")
+        return tab
+
+    def move_key(self, direction, code):
+        event = {"down": "rawKeyDown", "up": "keyUp"}[direction]
+        self.send("Input.dispatchKeyEvent", type=event, code=code, key=code)
+
+    def quit(self):
+        """Closes the browser as a person would, so that it saves everything."""
+        self.session = None
+        self.send("Browser.close")
+        self.browser.wait()
+
     def record(self, seconds, steps, phrases=(), has_echo=False):
         """Opens the page with these phrases kept, which are lists of (pitch, gap, hold).
 
@@ -98,20 +118,14 @@ class Studio:
         options = json.dumps({"saved": saved, "seconds": seconds, "rate": RATE, "hasEcho": has_echo})
         booth = pathlib.Path(__file__).with_name("booth.js").read_text()
 
-        tab = self.send("Target.createTarget", url="about:blank")["targetId"]
-        self.session = self.send("Target.attachToTarget", targetId=tab, flatten=True)["sessionId"]
+        tab = self.open_page(first_script=f"{booth}openBooth({options})")
         try:
-            self.send("Page.enable")
-            self.send("Page.addScriptToEvaluateOnNewDocument", source=f"{booth}openBooth({options})")
-            self.send("Page.navigate", url=self.address)
-            self.receive(lambda it: it.get("method") == "Page.loadEventFired")
             for time, kind, target in sorted(steps):
                 self.evaluate(f"booth.runUntil({time})")
                 if kind == "click":
                     self.evaluate(f"document.querySelector('[aria-label=\"{target}\"]').click()")
                 else:
-                    event = {"down": "rawKeyDown", "up": "keyUp"}[kind]
-                    self.send("Input.dispatchKeyEvent", type=event, code=target, key=target)
+                    self.move_key(kind, target)
             return Recording(array.array("f", base64.b64decode(self.evaluate("booth.finish()"))))
         finally:
             self.session = None
@@ -132,25 +146,44 @@ def find_chromium():
 
 
 @contextlib.contextmanager
-def open_studio(site, time_limit=300):
+def serve(site):
+    """Gives the site's address."""
     server = http.server.ThreadingHTTPServer(
         ("127.0.0.1", 0), functools.partial(QuietHandler, directory=site))
     threading.Thread(target=server.serve_forever, daemon=True).start()
-    with tempfile.TemporaryDirectory(ignore_cleanup_errors=True) as profile:
-        # Chromium expects the pipes as files 3 and 4. Its sandbox can't start in most containers,
-        # and it loads nothing but this project's own page.
-        browser = subprocess.Popen(
-            ["sh", "-c", 'exec "$@" 3<&0 4>&1 </dev/null >/dev/null 2>&1', "sh", find_chromium(),
-             "--headless", "--no-sandbox", "--remote-debugging-pipe", f"--user-data-dir={profile}",
-             "--disable-background-networking", "--no-first-run"],
-            stdin=subprocess.PIPE, stdout=subprocess.PIPE)
-        watchdog = threading.Timer(time_limit, browser.terminate)
-        watchdog.start()
-        try:
-            yield Studio(browser, f"http://127.0.0.1:{server.server_port}/")
-        finally:
-            watchdog.cancel()
-            browser.terminate()
-            browser.communicate()
-            server.shutdown()
-            server.server_close()
+    try:
+        yield f"http://127.0.0.1:{server.server_port}/"
+    finally:
+        server.shutdown()
+        server.server_close()
+
+
+@contextlib.contextmanager
+def run_chromium(profile, address, time_limit=300):
+    """Afterward the browser is killed, with no chance to save anything."""
+    # Chromium expects the pipes as files 3 and 4. Its sandbox can't start in most containers, and
+    # it loads nothing but this project's own page.
+    browser = subprocess.Popen(
+        ["sh", "-c", 'exec "$@" 3<&0 4>&1 </dev/null >/dev/null 2>&1', "sh", find_chromium(),
+         "--headless", "--no-sandbox", "--remote-debugging-pipe", f"--user-data-dir={profile}",
+         "--disable-background-networking", "--no-first-run"],
+        stdin=subprocess.PIPE, stdout=subprocess.PIPE, start_new_session=True)
+    watchdog = threading.Timer(time_limit, browser.terminate)
+    watchdog.start()
+    try:
+        yield Studio(browser, address)
+    finally:
+        watchdog.cancel()
+        with contextlib.suppress(ProcessLookupError):
+            os.killpg(browser.pid, signal.SIGKILL)
+        browser.communicate()
+
+
+def new_profile():
+    return tempfile.TemporaryDirectory(ignore_cleanup_errors=True)
+
+
+@contextlib.contextmanager
+def open_studio(site):
+    with serve(site) as address, new_profile() as profile, run_chromium(profile, address) as studio:
+        yield studio
