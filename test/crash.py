@@ -80,6 +80,23 @@ class Crash(unittest.TestCase):
         with self.visit([], []):
             pass
 
+    def test_every_kind_of_change_outlasts_a_crash(self):
+        with self.visit([], ["C4 D4"]) as studio:
+            play(studio, "AS")
+        with self.visit(["C4 D4"], ["C4 D4*"]) as studio:
+            click(studio, "Favor phrase 1")
+        with self.visit(["C4 D4*"], ["C4 D4*"]) as studio:
+            click(studio, "Erase phrase 1")
+            click(studio, "Undo")
+        with self.visit(["C4 D4*"], ["C4 D4*", "E4 F4"]) as studio:
+            play(studio, "DF")
+            studio.reload()
+        with self.visit(["C4 D4*", "E4 F4"], []) as studio:
+            for name in ["2 phrases", "Erase all", "Erase them"]:
+                click(studio, name)
+        with self.visit([], []):
+            pass
+
 
 if __name__ == "__main__":
     unittest.main()

@@ -95,6 +95,10 @@ class Studio:
         self.receive(lambda it: it.get("method") == "Page.loadEventFired")
         return tab
 
+    def reload(self):
+        self.send("Page.reload")
+        self.receive(lambda it: it.get("method") == "Page.loadEventFired")
+
     def move_key(self, direction, code):
         event = {"down": "rawKeyDown", "up": "keyUp"}[direction]
         self.send("Input.dispatchKeyEvent", type=event, code=code, key=code)
