@@ -88,13 +88,20 @@ class Crash(unittest.TestCase):
         with self.visit(["C4 D4*"], ["C4 D4*"]) as studio:
             click(studio, "Erase phrase 1")
             click(studio, "Undo")
-        with self.visit(["C4 D4*"], ["C4 D4*", "E4 F4"]) as studio:
-            play(studio, "DF")
-            studio.reload()
-        with self.visit(["C4 D4*", "E4 F4"], []) as studio:
-            for name in ["2 phrases", "Erase all", "Erase them"]:
+        with self.visit(["C4 D4*"], []) as studio:
+            for name in ["1 phrase", "Erase all", "Erase them"]:
                 click(studio, name)
         with self.visit([], []):
+            pass
+
+    # A page that's unloading has no time to bring the copy up to date.
+    def test_the_copy_for_a_crash_does_not_undo_a_save_on_leaving(self):
+        with self.visit([], ["C4 D4", "E4 F4"], is_killed=False) as studio:
+            play(studio, "AS")
+            self.assert_shelf(studio, ["C4 D4"])
+            play(studio, "DF")
+            studio.reload()
+        with self.visit(["C4 D4", "E4 F4"], ["C4 D4", "E4 F4"]):
             pass
 
 

@@ -1,4 +1,4 @@
-import test_tabs { BrowserTab, css, open_tab, wait }
+import test_tabs { BrowserTab, TabStorageArea, css, open_tab, wait }
 import ./listener { Listener }
 import ./player { open_with, play, saved_text, shelved }
 import ./speaker { Speaker }
@@ -111,16 +111,18 @@ test "whatever came before it, nothing that she had played outlasts erasing ever
 }
 
 fn stores_notes(tab: BrowserTab) -> Bool {
-  tab.stored_keys(:local).any(key => (tab.stored(:local, key) else "").contains("pitch"))
+  [TabStorageArea.local, :unsent].any(area => {
+    tab.stored_keys(area).any(key => (tab.stored(area, key) else "").contains("pitch"))
+  })
 }
 
 test "erasing everything takes saved text that couldn't be read, or only in part" {
   tab = open_tab("/")
   text = saved_text(["GAG"])
-  tab.store(:local, "phrases", each(text + "!", text.replace(`"gap"`, `"force":1,"gap"`)))
+  tab.store(:unsent, "phrases", each(text + "!", text.replace(`"gap"`, `"force":1,"gap"`)))
   play(tab, "CD")
   wait(1300ms)
-  expect tab.stored_keys(:local).size == 2 and stores_notes(tab)
+  expect tab.stored_keys(:unsent).size == 2 and stores_notes(tab)
   erase_everything(tab)
   expect not stores_notes(tab)
 }

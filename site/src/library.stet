@@ -1,4 +1,5 @@
 // The kept phrases, as they're saved in this browser.
+import json
 import storage
 import widgets/toasts
 import ./memory { Memory }
@@ -6,7 +7,8 @@ import ./mirror
 import ./notes { Note, Phrase }
 import ./session
 
-live saved = storage.slot("phrases", Memory(), on.outside_change: drop_copies())
+// In any other area, a crash could lose her latest phrases and bring back those that she erased.
+live saved = storage.slot("phrases", Memory(), area: :unsent, on.outside_change: drop_copies())
 
 pub live phrases = @saved.value.phrases
 
@@ -35,8 +37,12 @@ pub fn erase_all() {
   session.drop_phrase()
   @saved.set(Memory())
 
-  // A slot sets aside any text that it couldn't read, or read only in part.
-  for key in ["phrases.unread", "phrases.replaced"] { _ = Storage.set(:local, key, none) }
+  // A slot sets aside text that it couldn't read, or read only in part. The first version of the
+  // page may have left some too.
+  for key in ["phrases.unread", "phrases.replaced"] { _ = Storage.set(:unsent, key, none) }
+  for key in Storage.keys(:local) {
+    if key.starts_with("phrases") { _ = Storage.set(:local, key, none) }
+  }
 }
 
 // A reply and an Undo each hold notes of their own. Those mustn't outlast "Erase all", or a change
@@ -52,4 +58,12 @@ task catch_up_on_return {
     await Window.wait_for(["visibilitychange"])
     @saved.read_again()
   }
+}
+
+// The first version of the page kept the phrases in `:local`. They stay there until they're safe.
+task move_from_first_version {
+  text = Storage.get(:local, "phrases") else return
+  if @saved.found is not none { return }
+  @saved.set(json.try_decode<Memory>(text) else return)
+  if not @saved.has_failed { _ = Storage.set(:local, "phrases", none) }
 }

@@ -152,7 +152,7 @@ test "a phrase that's erased during the pause isn't in the reply" {
 test "a tab that slept through an erasure in another doesn't borrow from that phrase" {
   tab = open_with(tunes)
   tab.hide()
-  tab.store(:local, "phrases", saved_text(["CDEF"]), is_heard: false)
+  tab.store(:unsent, "phrases", saved_text(["CDEF"]), is_heard: false)
   tab.show()
   expect shelved(tab) == "1"
   play(tab, "D")

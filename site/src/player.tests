@@ -1,6 +1,6 @@
 // Helpers for page tests, which play tunes that are written as in tunes.tests.
 import json
-import test_tabs { BrowserTab, css, open_blank_tab, wait }
+import test_tabs { BrowserTab, css, open_tab, wait }
 import ./memory { Memory }
 import ./tunes { pitches, tune }
 
@@ -22,10 +22,13 @@ pub fn saved_text(tunes: [Str]) -> Text {
   json.encode(memory)
 }
 
-pub fn open_with(tunes: [Str]) -> BrowserTab {
-  tab = open_blank_tab()
-  tab.store(:local, "phrases", saved_text(tunes))
-  tab.visit("/")
+pub fn open_with(tunes: [Str]) -> BrowserTab { open_with_text(saved_text(tunes)) }
+
+// A test can only reach this area of storage once the page is open.
+pub fn open_with_text(text: Str) -> BrowserTab {
+  tab = open_tab("/")
+  tab.store(:unsent, "phrases", text)
+  tab.reload()
   tab
 }
 

@@ -1,5 +1,5 @@
-import test_tabs { css, open_blank_tab, open_tab, wait }
-import ./player { notes_of, open_with, play, shelved }
+import test_tabs { css, open_tab, wait }
+import ./player { notes_of, open_with, open_with_text, play, shelved }
 import ./listener { Listener }
 import ./speaker { Speaker }
 
@@ -96,10 +96,10 @@ test "favoring is saved, and can be taken back" {
 
 test "an erased phrase leaves storage at once, and Undo brings it back" {
   tab = open_with(["CD", "EF", "GA"])
-  expect (tab.stored(:local, "phrases") else "").contains(`"pitch":65`)
+  expect (tab.stored(:unsent, "phrases") else "").contains(`"pitch":65`)
   tab.click("Erase phrase 2")
-  expect shelved(tab) == "1 3" and tab.stored_keys(:local) == ["phrases"]
-  expect not (tab.stored(:local, "phrases") else "").contains(`"pitch":65`)
+  expect shelved(tab) == "1 3" and tab.stored_keys(:unsent) == ["phrases"]
+  expect not (tab.stored(:unsent, "phrases") else "").contains(`"pitch":65`)
   tab.click("Undo")
   expect shelved(tab) == "1 2 3" and notes_of(tab, 2) == "E4 F4"
 }
@@ -124,9 +124,7 @@ test "a double click erases one phrase, and not the one that slides into its pla
 }
 
 test "saved text that can't be read leaves an empty mirror that still works" {
-  tab = open_blank_tab()
-  tab.store(:local, "phrases", `{"phrases":[{"number":1,"notes":[{"pitch":3}]}]}`)
-  tab.visit("/")
+  tab = open_with_text(`{"phrases":[{"number":1,"notes":[{"pitch":3}]}]}`)
   play(tab, "CDC")
   wait(1300ms)
   expect shelved(tab) == "1" and Speaker.reply() == "D4"

@@ -86,14 +86,13 @@ class Studio:
         assert "exceptionDetails" not in answer, answer
         return answer["result"].get("value")
 
-    def open_page(self, first_script=""):
-        tab = self.send("Target.createTarget", url="about:blank")["targetId"]
+    def open_page(self, first_script="", **options):
+        tab = self.send("Target.createTarget", url="about:blank", **options)["targetId"]
         self.session = self.send("Target.attachToTarget", targetId=tab, flatten=True)["sessionId"]
         self.send("Page.enable")
         self.send("Page.addScriptToEvaluateOnNewDocument", source=first_script)
         self.send("Page.navigate", url=self.address)
         self.receive(lambda it: it.get("method") == "Page.loadEventFired")
-        return tab
 
     def reload(self):
         self.send("Page.reload")
@@ -122,7 +121,9 @@ class Studio:
         options = json.dumps({"saved": saved, "seconds": seconds, "rate": RATE, "hasEcho": has_echo})
         booth = pathlib.Path(__file__).with_name("booth.js").read_text()
 
-        tab = self.open_page(first_script=f"{booth}openBooth({options})")
+        # Each recording has storage of its own.
+        context = self.send("Target.createBrowserContext")
+        self.open_page(first_script=f"{booth}openBooth({options})", **context)
         try:
             for time, kind, target in sorted(steps):
                 self.evaluate(f"booth.runUntil({time})")
@@ -133,7 +134,7 @@ class Studio:
             return Recording(array.array("f", base64.b64decode(self.evaluate("booth.finish()"))))
         finally:
             self.session = None
-            self.send("Target.closeTarget", targetId=tab)
+            self.send("Target.disposeBrowserContext", **context)
 
 
 class QuietHandler(http.server.SimpleHTTPRequestHandler):

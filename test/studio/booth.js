@@ -1,6 +1,7 @@
 // Runs in the page before its own script. It puts the page's timers and its Web Audio on one clock,
 // which moves only when the test says so. A recording is then the same on a slow machine.
 function openBooth({ saved, seconds, rate, hasEcho }) {
+  // The page takes these in, as it does those that its first version saved.
   localStorage.setItem("phrases", saved);
 
   const audio = new OfflineAudioContext(1, seconds * rate, rate);
