@@ -1,4 +1,4 @@
-import test_tabs { css, open_tab, wait }
+import test_tabs { css, open_tab, role, wait }
 import ./listener { Listener }
 import ./player { caption, notes_of, open_with, play, saved_text, shelved }
 import ./speaker { Speaker }
@@ -130,6 +130,18 @@ test "a reply can be cut short by a note, Escape, Stop, an erasure, or an erasur
 
   wait(5s)
   expect Speaker.reply() == "E4 F4" and Speaker.heard.has("hush") and not tab.is_visible("Stop")
+}
+
+test "Escape stops a reply while the tooltip that recommends it is showing" {
+  tab = open_with(tunes)
+  play(tab, "C")
+  wait(1300ms)
+  tab.hover("Stop")
+  wait(400ms)
+  expect tab.has_text(role(:tooltip), "Esc")
+  tab.press("escape")
+  wait(5s)
+  expect Speaker.reply() == "D4 E4"
 }
 
 test "a stopped reply credits only what was heard" {
