@@ -144,6 +144,33 @@ test "Escape stops a reply while the tooltip that recommends it is showing" {
   expect Speaker.reply() == "D4 E4"
 }
 
+test "one Escape stops the mirror, whatever she's pointing at, has focused or has opened" {
+  set_time_limit(120s)
+  tab = open_with(["CDEFGABcdef", "cd", "cd"])
+  tab.set_frame_rate(4)
+  tab.click("Erase phrase 3")
+  tab.click("Play phrase 1")
+  controls = [
+    "2 phrases", "How it works", "Play phrase 1", "Favor phrase 2", "Erase phrase 2", "Stop",
+    "Undo", "2.5 s",
+  ]
+
+  match each("point", "focus", "open", "confirm") {
+    "point" => tab.hover(each(controls))
+    "focus" => {
+      tab.press("tab")
+      tab.focus(each(controls))
+    }
+    "open" => tab.click(each("2 phrases", "How it works"))
+    else => for button in ["2 phrases", "Erase all"] { tab.click(button) }
+  }
+
+  wait(500ms)
+  tab.press("escape")
+  wait(5s)
+  expect Speaker.heard == ["player C4", "player D4", "hush"]
+}
+
 test "a stopped reply credits only what was heard" {
   tab = open_with(tunes)
   play(tab, "CD")
