@@ -28,11 +28,7 @@ view Page() {
   var shows_collection = false
   var shows_help = false
 
-  <main
-    class="dark"
-    on.keydown={if event.key == "Escape" { mirror.interrupt() } else { keyboard.key_down(event) }}
-    on.keyup={keyboard.key_up(event)}
-  >
+  <main class="dark" on.keydown={keyboard.key_down(event)} on.keyup={keyboard.key_up(event)}>
     <header>
       <h1>"The Mirror Plays On"</h1>
       <button class="ghost small" on.click={@shows_collection = true}>

@@ -36,6 +36,16 @@ test "the help opens and closes, and typing in it plays nothing" {
   expect tab.count(role(:dialog)) == 0 and shelved(tab) == ""
 }
 
+test "Escape closes a dialog once it has stopped the mirror" {
+  tab = open_tab("/")
+  tab.click(show_me)
+  tab.click("How it works")
+  tab.press("escape")
+  expect caption(tab) == "Your turn." and tab.count(role(:dialog)) == 1
+  tab.press("escape")
+  expect tab.count(role(:dialog)) == 0
+}
+
 test "the whole instrument fits a phone, whichever way it's held" {
   (width, height) = each((320, 640), (390, 760), (844, 390))
   tab = open_with(List.filled(12, "CDEF"))
