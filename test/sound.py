@@ -71,6 +71,12 @@ class Sound(unittest.TestCase):
             self.assertGreater(recording.peak(end - 30, end), AUDIBLE)
             self.assertLess(recording.peak(end + 600, end + 800), SILENT)
 
+    def test_a_reply_goes_on_note_by_note_after_the_page_was_frozen(self):
+        scale = [(pitch, 600, 500) for pitch in range(60, 66)]
+        recording = self.studio.record(8, CALL + [(REPLY_START + 100, "stall", 3400)], [scale])
+        for i, hertz in enumerate(HERTZ[2:6]):
+            self.assert_in_tune(recording, REPLY_START + 3500 + 600 * i + 240, hertz)
+
     def test_a_reply_that_is_left_alone_sounds_on(self):
         recording = self.studio.record(4, CALL, [PILE])
         self.assertGreater(recording.peak(CUT + 150, CUT + 200), AUDIBLE)

@@ -112,6 +112,7 @@ class Studio:
         """Opens the page with these phrases kept, which are lists of (pitch, gap, hold).
 
         A step is (time, "down", a key's code), (time, "up", its code) or (time, "click", a label).
+        With (time, "stall", a length), the sound card carries on but the page's timers don't.
         The hall's echo is left out unless it's asked for, so that silence can be measured.
         """
         saved = json.dumps({"phrases": [
@@ -129,6 +130,8 @@ class Studio:
                 self.evaluate(f"booth.runUntil({time})")
                 if kind == "click":
                     self.evaluate(f"document.querySelector('[aria-label=\"{target}\"]').click()")
+                elif kind == "stall":
+                    self.evaluate(f"booth.stall({target})")
                 else:
                     self.move_key(kind, target)
             return Recording(array.array("f", base64.b64decode(self.evaluate("booth.finish()"))))

@@ -44,6 +44,8 @@ function openBooth({ saved, seconds, rate, hasEcho }) {
     await new Promise(realTimeout);
   }
 
+  const stall = (length) => renderUntil(Math.ceil((now + length) / block) * block);
+
   // Returns the samples as 32-bit floats, in base64.
   async function finish() {
     await runUntil(seconds * 1000 - block);
@@ -52,5 +54,5 @@ function openBooth({ saved, seconds, rate, hasEcho }) {
     return btoa(Array.from(bytes, (byte) => String.fromCharCode(byte)).join(""));
   }
 
-  window.booth = { runUntil, finish };
+  window.booth = { runUntil, stall, finish };
 }
