@@ -1,5 +1,6 @@
 #!/usr/bin/env -S python3 -B
 """Listens to the built page. `stet test --scripts` runs this. Times are in milliseconds."""
+import itertools
 import math
 import os
 import unittest
@@ -76,6 +77,19 @@ class Sound(unittest.TestCase):
         recording = self.studio.record(8, CALL + [(REPLY_START + 100, "stall", 3400)], [scale])
         for i, hertz in enumerate(HERTZ[2:6]):
             self.assert_in_tune(recording, REPLY_START + 3500 + 600 * i + 240, hertz)
+
+    def test_a_stall_lengthens_one_gap_at_most_and_no_note_is_hurried_or_lost(self):
+        # The phrase is played again, and then the reply goes round it, from its second note.
+        phrase = [(pitch, 500, 100) for pitch in (60, 64, 67, 60)]
+        gaps = [500, 500, 500, 600, 500, 500]
+        for start, length in itertools.product((200, 1050, 1900, 2400), (60, 450, 1700)):
+            with self.subTest(start=start, length=length):
+                steps = [(100, "click", "Play phrase 1"), (start, "stall", length)]
+                onsets = self.studio.record(6, steps, [phrase]).onsets(AUDIBLE)
+                self.assertGreater(len(onsets), len(gaps))
+                extra = sorted(b - a - gap for a, b, gap in zip(onsets, onsets[1:], gaps))
+                self.assertTrue(all(abs(it) <= 15 for it in extra[:-1]), extra)
+                self.assertTrue(-15 <= extra[-1] <= length, extra)
 
     def test_a_reply_that_is_left_alone_sounds_on(self):
         recording = self.studio.record(4, CALL, [PILE])

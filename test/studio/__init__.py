@@ -32,6 +32,16 @@ class Recording:
     def peak(self, start, end):
         return max(map(abs, self.between(start, end)))
 
+    def onsets(self, loud):
+        """When each note begins, to within 5 ms, if they're short and well apart."""
+        times, is_sounding = [], False
+        for time in range(0, len(self.samples) * 1000 // RATE - 5, 5):
+            level = self.peak(time, time + 5)
+            if level > loud and not is_sounding:
+                times.append(time)
+            is_sounding = level > (loud / 2 if is_sounding else loud)
+        return times
+
     def frequency(self, start):
         """The lowest strong partial in the 256 ms from `start`, in hertz."""
         part = self.between(start, start + 256)
