@@ -97,8 +97,17 @@ fn sound(cues: List<Cue>, voice: Voice) {
 
   for cue in cues {
     await wait_until(cue.start - lookahead)
-    Speaker.play(voice, cue.pitch, max(cue.start - elapsed(), 0), cue.end - cue.start)
+    Speaker.play(voice, cue.pitch, delay_until(cue.start), cue.end - cue.start)
   }
+}
+
+// If the page was frozen or busy when that time came, all that's left is put off by as much.
+// Otherwise the notes that it had missed would sound at once.
+fn delay_until(time: Int) -> Int {
+  left = time - elapsed()
+  if left >= 0 { return left }
+  @began_at += Duration.from_ms(-left)
+  0
 }
 
 fn wait_until(time: Int) {
