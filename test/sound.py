@@ -103,6 +103,12 @@ class Sound(unittest.TestCase):
                 self.assertGreater(recording.peak(CUT - 30, CUT), AUDIBLE)
                 self.assertLess(recording.peak(CUT + 150, 4000), SILENT)
 
+    def test_an_erasure_silences_a_note_that_is_dying_away(self):
+        run, cut = [(pitch, 200, 110) for pitch in range(60, 70)], REPLY_START + 520
+        recording = self.studio.record(3, CALL + [(cut, "click", "Erase phrase 1")], [run])
+        self.assertGreater(recording.peak(cut - 30, cut), AUDIBLE)
+        self.assertLess(recording.peak(cut + 150, 3000), SILENT)
+
     def test_an_erasure_silences_a_phrase_that_is_being_played_again(self):
         steps = [(100, "click", "Play phrase 1"), (960, "click", "Erase phrase 1")]
         recording = self.studio.record(3, steps, [PILE])
