@@ -109,6 +109,14 @@ class Sound(unittest.TestCase):
         self.assertGreater(recording.peak(cut - 30, cut), AUDIBLE)
         self.assertLess(recording.peak(cut + 150, 3000), SILENT)
 
+    def test_a_reply_is_silenced_at_any_point_in_the_life_of_a_note(self):
+        for hold, offset in itertools.product((10, 110, 190), range(400, 600, 40)):
+            with self.subTest(hold=hold, offset=offset):
+                run, cut = [(pitch, 200, hold) for pitch in range(60, 70)], REPLY_START + offset
+                recording = self.studio.record(3, CALL + [(cut, "down", "Escape")], [run])
+                self.assertGreater(recording.peak(cut - 30, cut), AUDIBLE)
+                self.assertLess(recording.peak(cut + 150, 3000), SILENT)
+
     def test_an_erasure_silences_a_phrase_that_is_being_played_again(self):
         steps = [(100, "click", "Play phrase 1"), (960, "click", "Erase phrase 1")]
         recording = self.studio.record(3, steps, [PILE])
