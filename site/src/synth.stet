@@ -19,6 +19,9 @@ const echo_seconds = 2.2
 // However briefly a key is tapped, its note sounds for this long.
 const shortest_seconds = 0.09
 
+// A note goes on dying away for this long after it's let go.
+const tail_seconds = 0.8
+
 data Room { context: AudioContext, direct: AudioNode, echo: AudioNode }
 data Tone { waves: List<OscillatorNode>, damper: GainNode, start: F64 }
 data Scheduled { tone: Tone, end: F64 }
@@ -59,7 +62,7 @@ fn schedule(voice: Voice, pitch: Pitch, delay: Int, hold: Int) {
   tone = room.strike(voice, pitch, now + F64(delay) / 1000.0)
   end = tone.start + max(F64(hold) / 1000.0, shortest_seconds)
   tone.damp(end)
-  @scheduled.retain(it => it.end > now)
+  @scheduled.retain(it => it.end + tail_seconds > now)
   @scheduled.push(Scheduled { tone, end })
 }
 
@@ -152,12 +155,15 @@ fn Room.place(self, sound: AudioNode, timbre: Timbre) {
 
 fn Tone.damp(self, at: F64) {
   @damper.gain.set_target_at_time(0, at, 0.09)
-  for wave in @waves { wave.stop(at + 0.8) }
+  for wave in @waves { wave.stop(at + tail_seconds) }
 }
 
 // This is as quick as it can be without a click.
 fn Tone.cut(self) {
   now = @damper.context.current_time
   if @start > now { return @damper.disconnect() }
+
+  // A gentler fade that's still to come would take over from this one.
+  @damper.gain.cancel_scheduled_values(now)
   @damper.gain.set_target_at_time(0, now, 0.015)
 }
