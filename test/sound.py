@@ -140,6 +140,11 @@ class Sound(unittest.TestCase):
         self.assertGreater(recording.peak(1450, 1750), SILENT)
         self.assertLess(recording.peak(3000, 4000), SILENT)
 
+    def test_a_reply_to_a_chord_does_not_clip(self):
+        chord = [(pitch, 3, 1500) for pitch in (60, 64, 67, 72)]
+        recording = self.studio.record(4, CALL, [chord, chord[::-1]], has_echo=True, is_stereo=True)
+        self.assertLess(recording.peak(0, 4000), 1)
+
 
 if __name__ == "__main__":
     unittest.main()

@@ -118,18 +118,21 @@ class Studio:
         self.send("Browser.close")
         self.browser.wait()
 
-    def record(self, seconds, steps, phrases=(), has_echo=False):
+    def record(self, seconds, steps, phrases=(), has_echo=False, is_stereo=False):
         """Opens the page with these phrases kept, which are lists of (pitch, gap, hold).
 
         A step is (time, "down", a key's code), (time, "up", its code) or (time, "click", a label).
         With (time, "stall", a length), the sound card carries on but the page's timers don't.
         The hall's echo is left out unless it's asked for, so that silence can be measured.
+        In stereo, each sample is that of the louder side, which only suits measuring peaks.
         """
         saved = json.dumps({"phrases": [
             {"number": i + 1, "notes": [dict(zip(("pitch", "gap", "hold"), it)) for it in notes]}
             for i, notes in enumerate(phrases)
         ]})
-        options = json.dumps({"saved": saved, "seconds": seconds, "rate": RATE, "hasEcho": has_echo})
+        options = json.dumps({
+            "saved": saved, "seconds": seconds, "rate": RATE, "hasEcho": has_echo, "isStereo": is_stereo,
+        })
         booth = pathlib.Path(__file__).with_name("booth.js").read_text()
 
         # Each recording has storage of its own.

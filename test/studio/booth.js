@@ -1,10 +1,10 @@
 // Runs in the page before its own script. It puts the page's timers and its Web Audio on one clock,
 // which moves only when the test says so. A recording is then the same on a slow machine.
-function openBooth({ saved, seconds, rate, hasEcho }) {
+function openBooth({ saved, seconds, rate, hasEcho, isStereo }) {
   // The page takes these in, as it does those that its first version saved.
   localStorage.setItem("phrases", saved);
 
-  const audio = new OfflineAudioContext(1, seconds * rate, rate);
+  const audio = new OfflineAudioContext(isStereo ? 2 : 1, seconds * rate, rate);
   const resume = audio.resume.bind(audio);
   Object.defineProperty(audio, "state", { value: "running" });
   window.AudioContext = function () { return audio; };
@@ -50,7 +50,10 @@ function openBooth({ saved, seconds, rate, hasEcho }) {
   async function finish() {
     await runUntil(seconds * 1000 - block);
     resume();
-    const bytes = new Uint8Array((await rendering).getChannelData(0).buffer);
+    const sound = await rendering;
+    const [left, right] = [0, sound.numberOfChannels - 1].map((side) => sound.getChannelData(side));
+    const louder = left.map((x, i) => Math.abs(x) > Math.abs(right[i]) ? x : right[i]);
+    const bytes = new Uint8Array(louder.buffer);
     return btoa(Array.from(bytes, (byte) => String.fromCharCode(byte)).join(""));
   }
 
