@@ -145,6 +145,15 @@ class Sound(unittest.TestCase):
         recording = self.studio.record(4, CALL, [chord, chord[::-1]], has_echo=True, is_stereo=True)
         self.assertLess(recording.peak(0, 4000), 1)
 
+    def test_no_pile_of_notes_clips_in_either_voice(self):
+        starts = {"reply": CALL, "replay": [(100, "click", "Play phrase 1")]}
+        piles = {"unison": [60] * 54, "chord": [60, 64, 67] * 18, "cluster": [*range(60, 78)] * 3}
+        for start, pile, gap in itertools.product(starts, piles, (0, 30)):
+            with self.subTest(start=start, pile=pile, gap=gap):
+                phrase = [(pitch, gap, 2000) for pitch in piles[pile]]
+                recording = self.studio.record(3, starts[start], [phrase], has_echo=True, is_stereo=True)
+                self.assertTrue(AUDIBLE < (peak := recording.peak(0, 3000)) < 1, peak)
+
 
 if __name__ == "__main__":
     unittest.main()
