@@ -89,8 +89,13 @@ action wake(context: AudioContext) {
 
 fn Room.new() -> Room {
   context = AudioContext(latency_hint: :interactive)
-  limiter = DynamicsCompressorNode(context, threshold: -14, ratio: 8)
-  limiter.connect(context.destination)
+
+  // A reply can strike dozens of notes at once. The limiter holds those down, but it also turns
+  // everything up, which the trim takes back.
+  limiter = DynamicsCompressorNode(context, threshold: -9, knee: 6, ratio: 20, attack: 0)
+  trim = GainNode(context, gain: 0.7)
+  limiter.connect(trim)
+  trim.connect(context.destination)
 
   // Bending a wave by its own frequency leaves a steady offset, which would thump in a speaker.
   direct = BiquadFilterNode(context, type: :highpass, frequency: 110)
