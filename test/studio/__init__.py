@@ -69,7 +69,7 @@ class Studio:
 
     def __init__(self, browser, address):
         self.browser, self.address = browser, address
-        self.last_id, self.session = 0, None
+        self.last_id, self.session, self.unread = 0, None, bytearray()
 
     def send(self, method, **params):
         self.last_id += 1
@@ -84,10 +84,11 @@ class Studio:
 
     def receive(self, is_wanted):
         while True:
-            text = bytearray()
-            while (byte := self.browser.stdout.read(1)) != b"\0":
-                assert byte, "Chromium has stopped"
-                text += byte
+            while b"\0" not in self.unread:
+                more = self.browser.stdout.read1()
+                assert more, "Chromium has stopped"
+                self.unread += more
+            text, _, self.unread = self.unread.partition(b"\0")
             if is_wanted(message := json.loads(text)):
                 return message
 
