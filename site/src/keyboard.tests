@@ -48,3 +48,14 @@ test "leaving the tab lets go of the keys" {
   tab.hide()
   expect Speaker.heard == ["press C4", "release C4"]
 }
+
+// If she lets go of the button in another window, the page may never be told.
+test "after she leaves with the mouse down, moving it over the keys plays nothing" {
+  tab = open_tab("/")
+  tab.point_at(role(:img, "C4"), 10.0, 100.0)
+  tab.pointer_down()
+  tab.hide()
+  tab.show()
+  tab.point_at(role(:img, "E4"), 40.0, 100.0)
+  expect Speaker.heard == ["press C4", "release C4"]
+}
