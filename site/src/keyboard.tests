@@ -59,3 +59,37 @@ test "after she leaves with the mouse down, moving it over the keys plays nothin
   tab.point_at(role(:img, "E4"), 40.0, 100.0)
   expect Speaker.heard == ["press C4", "release C4"]
 }
+
+test "whatever held a key when she left, it plays again only once she presses again" {
+  tab = open_tab("/")
+  grip = each("key", "finger", "mouse")
+  for _ in 0..2 {
+    match grip {
+      "key" => tab.key_down("a")
+      "finger" => tab.finger_down(role(:img, "C4"), 10.0, 100.0)
+      else => {
+        tab.point_at(role(:img, "C4"), 10.0, 100.0)
+        tab.pointer_down()
+      }
+    }
+
+    tab.hide()
+    tab.show()
+    match grip {
+      "key" => {
+        tab.key_repeat("a")
+        tab.key_up("a")
+      }
+      "finger" => {
+        tab.finger_move(role(:img, "E4"), 40.0, 100.0)
+        tab.finger_up()
+      }
+      else => {
+        tab.point_at(role(:img, "E4"), 40.0, 100.0)
+        tab.pointer_up()
+      }
+    }
+  }
+
+  expect Speaker.heard == ["press C4", "release C4", "press C4", "release C4"]
+}
