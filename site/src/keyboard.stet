@@ -32,6 +32,14 @@ pub view Keyboard() {
     session.release(:pointer(event.id))
   }
 
+  // A button that's let go in another window may never be reported.
+  task forget_on_leaving {
+    loop {
+      await Window.wait_for(["blur"])
+      @pointers_down.clear()
+    }
+  }
+
   <div
     class="keyboard"
     role="group"
