@@ -33,6 +33,8 @@ action offer_undo(phrase: Phrase) {
 }
 
 pub fn erase_all() {
+  claim mirror.forget called and session.drop_phrase called
+
   drop_copies()
   session.drop_phrase()
   @saved.set(Memory())

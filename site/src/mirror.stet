@@ -41,8 +41,9 @@ pub fn answer(call: [Note], number: Int?, pause: Int) {
 pub fn replay(phrase: Phrase) { perform(prepare(phrase.notes, phrase.number, breath), 0) }
 
 fn prepare(call: [Note], number: Int?, pause: Int) -> Exchange {
-  // The composer gets every kept phrase with its star, all of the call, and her setting.
-  claim any seed: Int {
+  // The composer gets every kept phrase with its star, all of the call, and her setting. Its seed
+  // is drawn afresh, so that no trace of an erased phrase can get in that way.
+  claim any Random.below(_) returned seed {
     result.reply
       == reply.compose(library.phrases, call.map(note => note.pitch), settings.reach, seed)
   }
