@@ -1,4 +1,4 @@
-import ./tunes { spelled, tune }
+import ./tunes { pitches, spelled, tune }
 
 fn listed(memory: Memory) -> List<Text> {
   memory.phrases.map(it => "{it.number} {spelled(it.notes)}{if it.is_favored { "*" } else { "" }}")
@@ -19,4 +19,28 @@ test "the two mirrors end up with the same phrases, under other numbers" {
 
   expect listed(mirrors.forgetful) == ["2 DE*", "4 EF*", "6 GA"]
   expect listed(mirrors.innocent) == ["2 DE*", "3 EF*", "5 GA"]
+}
+
+// The proof leaves Undo out, and this is why. The odds are 1, 1 and 4 in 6, and each range is three
+// standard deviations wide on either side.
+test "an erased phrase can change where Undo puts another, but not the odds of any reply" {
+  has_heard_extra = each(true, false)
+  var memory = Memory()
+  for letters in ["CDE", "FDGA"] { _ = memory.keep(tune(letters)) }
+  extra: Int? = if has_heard_extra { memory.keep(tune("DB")) } else { none }
+  undone = copy memory.phrases[1]
+  memory.erase(2)
+  memory.set_favored(memory.keep(tune("BDGc")), true)
+  if extra is some(number) { memory.erase(number) }
+  memory.restore(undone)
+  expect listed(memory).join(", ")
+    == if has_heard_extra { "1 CDE, 2 FDGA, 4 BDGc*" } else { "1 CDE, 2 BDGc*, 3 FDGA" }
+
+  replies = List.filled_by(3000, seed => {
+    spelled(compose(memory.phrases, pitches("D"), :three, seed).notes.map(it => it.note))
+  })
+
+  for (reply, fewest, most) in [("E", 439, 561), ("GA", 439, 561), ("Gc", 1923, 2077)] {
+    expect fewest <= replies.count(it => it == reply) <= most
+  }
 }
