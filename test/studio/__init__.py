@@ -1,4 +1,4 @@
-"""Plays the built page in Chromium, and records what it sends to the loudspeaker."""
+"""Drives the built page in Chromium, and can record what it sends to the loudspeaker."""
 import array
 import base64
 import cmath
