@@ -2,6 +2,7 @@
 import json
 import test_tabs { BrowserTab, css, open_tab, wait }
 import ./memory { Memory }
+import ./notes { Note }
 import ./tunes { pitches, tune }
 
 // Each note lasts 200 ms, and the next begins 100 ms later. This returns as the last key comes up.
@@ -16,13 +17,17 @@ pub fn play(tab: BrowserTab, letters: Str) {
 }
 
 // What the browser holds when these phrases are kept, numbered from 1.
-pub fn saved_text(tunes: [Str]) -> Text {
+pub fn saved_text(tunes: [Str]) -> Text { saved_notes(tunes.map(letters => tune(letters))) }
+
+fn saved_notes(phrases: [List<Note>]) -> Text {
   var memory = Memory()
-  for letters in tunes { _ = memory.keep(tune(letters)) }
+  for notes in phrases { _ = memory.keep(notes) }
   json.encode(memory)
 }
 
 pub fn open_with(tunes: [Str]) -> BrowserTab { open_with_text(saved_text(tunes)) }
+
+pub fn open_with_notes(phrases: [List<Note>]) -> BrowserTab { open_with_text(saved_notes(phrases)) }
 
 // A test can only reach this area of storage once the page is open.
 pub fn open_with_text(text: Str) -> BrowserTab {

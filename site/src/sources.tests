@@ -1,13 +1,57 @@
 // Follows each thread of a reply to its source, when there are more sources than cards.
-import test_tabs { BrowserTab, css, role, wait }
+import test_tabs { BoundingBox, BrowserTab, css, role, wait }
 import ./listener { Listener }
-import ./player { open_with, play }
+import ./notes { Millis, Note, Pitch, pitch_name }
+import ./player { open_with, open_with_notes, play }
 import ./speaker { Speaker }
 
 with test_tabs, Speaker = Listener {}
 
 // To the call "C", these give a scale with one note from each in turn.
 const steps: List<Str> = ["CD", "DE", "EF", "FG", "GA", "AB", "Bc", "cd", "de", "ef"]
+
+// A source's card if it has one, and otherwise its marker.
+fn place_of(number: Int) -> Text {
+  css(".shelf :is([aria-label='Phrase {number}'], [aria-label='Show phrase {number}'])")
+}
+
+fn number_in(tab: BrowserTab, selector: Str, attribute: Str) -> F64 {
+  tab.attribute(css(selector), attribute)?.to_float() else panic("it has no {attribute}")
+}
+
+// Each note that's in view has a thread from the part of it that shows to its own source. `sources`
+// has the phrase for each note that has sounded.
+fn expect_threads(tab: BrowserTab, sources: [Int]) {
+  expect tab.count(css(".borrowed")) == sources.size
+  loom = tab.bounding_box(css(".loom"))
+  for i, source in sources {
+    group = ".loom g:nth-of-type({i + 2})"
+    note = "{group} .borrowed"
+    if number_in(tab, note, "x2") < 0.0 { continue }
+    expect tab.count(css("{group} .thread")) == 1
+    path = tab.attribute(css("{group} .thread"), "d") else panic("it has no path")
+    [top_x, top_y, .., x, y] = path.words().list().filter_map(word => word.to_float()) else {
+      panic("it has no ends")
+    }
+
+    expect (x - max(number_in(tab, note, "x1"), 0.0)).abs() < 0.01
+    expect (y - number_in(tab, note, "y1")).abs() < 0.01
+    place = tab.bounding_box(place_of(source))
+    expect place.x < loom.x + top_x * loom.width / 100.0 < place.x + place.width
+    expect place.y - 0.1 < loom.y + top_y * loom.height / 100.0 < place.y + place.height + 0.1
+  }
+}
+
+fn expect_apart(boxes: [BoundingBox]) {
+  for i, box in boxes { expect boxes[..i].filter(other => other.overlaps(box)) == [] }
+}
+
+fn expect_tidy_shelf(tab: BrowserTab, keys: BoundingBox) {
+  places = tab.bounding_boxes(css(".shelf :is(.phrase, .marker)"))
+  expect_apart(places)
+  expect not tab.overflows_horizontally(css("html"))
+  expect tab.bounding_box(role(:group, "Keyboard")) == keys
+}
 
 test "a reply from ten phrases has ten threads, and the keys stay where they were" {
   set_time_limit(120s)
@@ -20,5 +64,71 @@ test "a reply from ten phrases has ten threads, and the keys stay where they wer
   wait(6s)
   expect Speaker.reply() == "D4 E4 F4 G4 A4 B4 C5 D5 E5 F5"
   expect tab.count(css(".loom .thread")) == 10
-  expect tab.bounding_box(role(:group, "Keyboard")) == keys
+  expect_threads(tab, [1, 2, 3, 4, 5, 6, 7, 8, 9, 10])
+  expect_tidy_shelf(tab, keys)
+}
+
+// Every pair of two different keys from C♯4 to `highest`. As each is a phrase, any two notes of a
+// reply tell which phrase the second is from.
+fn pairs_up_to(highest: Pitch) -> List<(Pitch, Pitch)> {
+  var pairs = List<(Pitch, Pitch)>()
+  for first in 61..=highest {
+    for second in 61..=highest {
+      if first != second { pairs.push((first, second)) }
+    }
+  }
+
+  pairs
+}
+
+fn open_with_pairs(pairs: [(Pitch, Pitch)], gap: Millis, hold: Millis) -> BrowserTab {
+  tab = open_with_notes(pairs.map(((first, second)) => [
+    Note { pitch: first, gap, hold },
+    Note { pitch: second, gap, hold },
+  ]))
+
+  tab.set_frame_rate(1)
+  tab
+}
+
+// The sources of the notes that are on the loom, in the reply to a call that ended on D4.
+fn sources_among(pairs: [(Pitch, Pitch)], tab: BrowserTab) -> List<Int> {
+  names = pairs.map(((first, second)) => "{pitch_name(first)} {pitch_name(second)}")
+  List.filled_by(tab.count(css(".borrowed")), i => {
+    before = if i == 0 { "D4" } else { Speaker.mirrored[i - 1].name }
+    1 + (names.find("{before} {Speaker.mirrored[i].name}") else panic("she never played that"))
+  })
+}
+
+test "each note of the longest reply has its thread on the smallest phone" {
+  set_time_limit(120s)
+  pairs = pairs_up_to(77)
+  tab = open_with_pairs(pairs, 300, 200)
+  tab.resize(320, 640)
+  keys = tab.bounding_box(role(:group, "Keyboard"))
+  play(tab, "{"C".repeat(47)}D")
+  wait(18s)
+  sources = sources_among(pairs, tab)
+  expect pairs.size == 272 and sources.size == 48 and Set.of(sources).size > 36
+  expect_threads(tab, sources)
+  expect_tidy_shelf(tab, keys)
+}
+
+// With few keys, a reply comes back to its earlier sources. With slow notes, the ribbon scrolls and
+// cuts some of them in two.
+test "in any window and at any point of a reply, each note in view has a thread to its source" {
+  set_time_limit(120s)
+  (highest, gap) = each((63, 2000), (65, 10), (77, 1500))
+  (width, height) = each((320, 640), (568, 320), (1900, 1200))
+  pairs = pairs_up_to(highest)
+  tab = open_with_pairs(pairs, gap, gap)
+  tab.resize(width, height)
+  keys = tab.bounding_box(role(:group, "Keyboard"))
+  play(tab, "CD")
+  wait(3s)
+  for _ in 0..3 {
+    wait(Duration.from_ms(gap * 4))
+    expect_threads(tab, sources_among(pairs, tab))
+    expect_tidy_shelf(tab, keys)
+  }
 }
