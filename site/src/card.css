@@ -10,7 +10,7 @@
 .phrase::before {
   content: "";
   position: absolute;
-  inset: 0 3px;
+  inset: 0 3px var(--frame-lift, 0);
   border: 1px solid oklch(0.8 0.13 var(--hue) / 0.22);
   border-radius: 12px;
   background: oklch(0.6 0.12 var(--hue) / 0.09);

@@ -3,6 +3,7 @@
   flex: 1;
   min-height: 130px;
   overflow-x: clip;
+  pointer-events: none;  /* The shelf's markers are under its top edge. */
 }
 
 svg { position: absolute; width: 100%; height: 100%; overflow: visible }

@@ -62,8 +62,8 @@ view Thread(cue: Cue, source: Int, source_note: Int) {
   live source_x = stage.shelf.x_of(source, source_note)
 
   <g style.--hue={roll.hue(source)} class.sounding={mirror.is_playing and @time < cue.end}>
-    if @source_x is some(x) and @dash.left >= 0.0 {
-      <path class="thread" d={ribbon.thread(x, @dash)}/>
+    if @source_x is some(x) and @dash.right >= 0.0 {
+      <path class="thread" d={ribbon.thread(x, @dash, stage.has_markers)}/>
     }
     <Stroke class="borrowed" dash={@dash}/>
   </g>

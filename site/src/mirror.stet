@@ -16,6 +16,9 @@ const breath = 500
 
 pub var latest: Exchange? = none
 
+// The sources of that reply whose cards she has asked for, from the latest back.
+pub var picked = List<Int>()
+
 // How far the latest exchange has got, in milliseconds since its call began.
 pub var playhead = 0
 var began_at = Clock.monotonic()
@@ -69,7 +72,10 @@ pub fn forget() {
 
   interrupt()
   @latest = none
+  @picked.clear()
 }
+
+pub fn pick(source: Int) { @picked.insert(0, source) }
 
 fn elapsed() -> Int { (Clock.monotonic() - @began_at).ms() }
 
@@ -77,6 +83,7 @@ action perform(exchange: Exchange, from: Int) {
   restart if running
 
   @latest = exchange
+  @picked.clear()
   @playhead = from
   @began_at = Clock.monotonic() - Duration.from_ms(from)
   if from < exchange.answer_start { await sound(exchange.call, :player) }

@@ -8,6 +8,9 @@ const side_margin = 4.0
 const top = 36.0
 const bottom = 86.0
 
+// While the shelf has markers, threads hang straight for this far, to get clear of them.
+const drop = 18.0
+
 // Room is left for this many milliseconds that are still to come.
 const headroom = 600
 
@@ -35,10 +38,12 @@ pub fn Ribbon.dash(self, cue: Cue, time: Int) -> Dash {
   Dash { left: @x_of(cue.start), right: @x_of(min(cue.end, time)), y: y_of(cue.pitch) }
 }
 
-// A curve that hangs from the shelf at `x`, and ends where the note begins.
-pub fn thread(x: F64, note: Dash) -> Text {
-  (from, to) = (x.to_fixed(2), note.left.to_fixed(2))
-  "M {from} 0 C {from} 30 {to} 8 {to} {note.y.to_fixed(2)}"
+// A curve that hangs from the shelf at `x`, and ends where the note begins, or at the left edge if
+// that has scrolled out of view.
+pub fn thread(x: F64, note: Dash, has_markers: Bool) -> Text {
+  (from, to, y) = (x.to_fixed(2), max(note.left, 0.0).to_fixed(2), note.y.to_fixed(2))
+  if has_markers { return "M {from} 0 V {drop} C {from} {top} {to} {drop + 4.0} {to} {y}" }
+  "M {from} 0 C {from} 30 {to} 8 {to} {y}"
 }
 
 test "the ribbon shrinks, and then scrolls" {

@@ -26,6 +26,9 @@ pub fn dashes(notes: [Note]) -> List<Dash> {
   })
 }
 
+// About how wide a phrase's number is, on a marker or a label.
+pub fn number_pixels(number: Int) -> Int { 7 * "{number}".size }
+
 // Neighbors are far apart on the color wheel, and none is the gold of the player's own notes.
 const hues: List<Int> = [195, 345, 140, 290, 40, 240, 120, 320, 170, 15, 265]
 

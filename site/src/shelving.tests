@@ -3,7 +3,7 @@ import ./tunes { phrases_of }
 const six: List<Str> = ["CD", "DE", "EF", "FG", "GA", "AB"]
 
 fn on_a_phone(wanted: [Int]) -> List<Int> {
-  arrange(phrases_of(six), wanted, 390).phrases.map(phrase => phrase.number)
+  arrange(phrases_of(six), wanted, [], 390).phrases.map(phrase => phrase.number)
 }
 
 test "wanted phrases come before the newest, as far as there's room" {
@@ -13,7 +13,22 @@ test "wanted phrases come before the newest, as far as there's room" {
 }
 
 test "a short row is centered" {
-  shelving = arrange(phrases_of(["CD", "EF"]), [], 1000)
+  shelving = arrange(phrases_of(["CD", "EF"]), [], [], 1000)
   expect shelving.slot == 20.0 and shelving.left == 30.0
   expect shelving.x_of(2, 0)?.to_fixed(6) == "52.600000" and shelving.x_of(3, 0) is none
+}
+
+test "sources with no card get one marker each, in the order that they were heard" {
+  shelving = arrange(phrases_of(six), [3, 4, 5, 6], [2, 3, 2, 1, 4], 330)
+  expect shelving.markers.map(it => it.number) == [2, 1]
+  expect shelving.x_of(2, 1) == 5.0 and shelving.x_of(1, 1) == 15.0
+}
+
+// Two digits need 18 pixels, so 17 markers can have them in 320.
+test "a marker leaves out its number only when that won't fit" {
+  (count, numbered) = each((17, 17), (18, 9), (29, 9), (30, 0))
+  sources = List.filled_by(count, i => i + 1)
+  shelving = arrange(phrases_of(List.filled(40, "CD")), [], sources, 320)
+  expect shelving.markers.size == count
+    and shelving.markers.count(it => it.shows_number) == numbered
 }

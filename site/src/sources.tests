@@ -2,7 +2,7 @@
 import test_tabs { BoundingBox, BrowserTab, css, role, wait }
 import ./listener { Listener }
 import ./notes { Millis, Note, Pitch, pitch_name }
-import ./player { open_with, open_with_notes, play }
+import ./player { open_with, open_with_notes, play, shelved }
 import ./speaker { Speaker }
 
 with test_tabs, Speaker = Listener {}
@@ -66,6 +66,62 @@ test "a reply from ten phrases has ten threads, and the keys stay where they wer
   expect tab.count(css(".loom .thread")) == 10
   expect_threads(tab, [1, 2, 3, 4, 5, 6, 7, 8, 9, 10])
   expect_tidy_shelf(tab, keys)
+  expect "{markers(tab)} {shelved(tab)}" == "1 2 3 4 5 6 7 8 9 10"
+}
+
+fn markers(tab: BrowserTab) -> Text { tab.texts(css(".marker")).join(" ") }
+
+// This returns when B4, from phrase 6, has begun.
+fn halfway_up_the_scale() -> BrowserTab {
+  tab = open_with(steps)
+  tab.set_frame_rate(20)
+  tab.resize(390, 760)
+  play(tab, "C")
+  wait(2800ms)
+  expect markers(tab) == "1 2" and shelved(tab) == "3 4 5 6"
+  tab
+}
+
+test "a marker that's pressed in any way becomes a card, and the reply goes on" {
+  set_time_limit(120s)
+  tab = halfway_up_the_scale()
+  match each("click", "tap", "enter", "space") {
+    "click" => tab.click("Show phrase 2")
+    "tap" => tab.tap("Show phrase 2")
+    key => tab.press_in("Show phrase 2", key)
+  }
+
+  expect markers(tab) == "1 3" and shelved(tab) == "2 4 5 6" and tab.is_focused("Play phrase 2")
+  wait(3s)
+  expect Speaker.reply() == "D4 E4 F4 G4 A4 B4 C5 D5 E5 F5" and shelved(tab) == "2 8 9 10"
+  expect_threads(tab, [1, 2, 3, 4, 5, 6, 7, 8, 9, 10])
+  tab.click("Erase phrase 2")
+  expect tab.count(css(".thread")) == 0 and markers(tab) == "" and tab.is_visible("9 phrases")
+}
+
+test "the markers that were pressed last get the cards, however many she presses" {
+  tab = halfway_up_the_scale()
+  wait(3s)
+  for number in [1, 2, 3, 4, 5, 1] {
+    tab.click("Show phrase {number}")
+    wait(600ms)
+  }
+
+  expect shelved(tab) == "1 3 4 5" and markers(tab) == "2 6 7 8 9 10"
+}
+
+test "markers go with their reply, and so does a card that she asked for" {
+  tab = halfway_up_the_scale()
+  tab.click("Show phrase 1")
+  if each(true, false) {
+    tab.key_down("a")
+    expect shelved(tab) == "7 8 9 10"
+  } else {
+    tab.click("Play phrase 6")
+    expect shelved(tab) == "6 7 8 9"
+  }
+
+  expect markers(tab) == ""
 }
 
 // Every pair of two different keys from C♯4 to `highest`. As each is a phrase, any two notes of a

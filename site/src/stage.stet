@@ -1,4 +1,4 @@
-// What the shelf and the loom both need to know, so that threads meet their cards.
+// What the shelf and the loom both need to know, so that threads meet their sources.
 import ./library
 import ./mirror
 import ./shelving
@@ -8,9 +8,11 @@ const widest = 1400
 
 pub var width = measure()
 
-pub live shelf = shelving.arrange(library.phrases, @wanted, @width)
+pub live shelf = shelving.arrange(library.phrases, @wanted, @sources, @width)
+pub live has_markers = not @shelf.markers.is_empty()
 
-live wanted = mirror.latest?.numbers_by_need(mirror.sounded.size) else []
+live wanted = mirror.picked + (mirror.latest?.numbers_by_need(mirror.sounded.size) else [])
+live sources = mirror.sounded.map(it => it.source)
 
 fn measure() -> Int { min(Window.size().0, widest) }
 

@@ -8,6 +8,7 @@
   padding: 0 20px;
   text-align: center;
   text-wrap: balance;
+  pointer-events: auto;
 }
 
 .invitation h2 {
