@@ -188,3 +188,23 @@ test "in any window and at any point of a reply, each note in view has a thread 
     expect_tidy_shelf(tab, keys)
   }
 }
+
+fn hue_of(tab: BrowserTab, target: Str) -> Text {
+  style = tab.attribute(target, "style") else panic("it has no style")
+  style.cut_text("--hue:").1?.cut(';').0.trim() else panic("it has no hue")
+}
+
+fn hue_of_note(tab: BrowserTab, i: Int) -> Text { hue_of(tab, css(".loom g:nth-of-type({i + 2})")) }
+
+test "phrases 1 and 12 have different colors in a reply that borrows from both" {
+  var tunes: List<Str> = List.filled(12, "AB")
+  tunes[0] = "CD"
+  tunes[11] = "DE"
+  tab = open_with(tunes)
+  tab.set_frame_rate(4)
+  play(tab, "C")
+  wait(3s)
+  expect Speaker.reply() == "D4 E4" and hue_of_note(tab, 0) != hue_of_note(tab, 1)
+  expect hue_of_note(tab, 0) == hue_of(tab, place_of(1))
+  expect hue_of_note(tab, 1) == hue_of(tab, place_of(12))
+}
