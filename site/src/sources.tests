@@ -208,3 +208,34 @@ test "phrases 1 and 12 have different colors in a reply that borrows from both" 
   expect hue_of_note(tab, 0) == hue_of(tab, place_of(1))
   expect hue_of_note(tab, 1) == hue_of(tab, place_of(12))
 }
+
+// The sources climb by semitones, and between them are phrases that the reply never reaches. With
+// ten of those each time, every source would have the same color if it went by its number.
+test "eleven sources have eleven colors, which are the same wherever each is shown" {
+  set_time_limit(120s)
+  spacings = each([1], [11], [3, 8], [1, 10, 11])
+  var pairs = List<(Pitch, Pitch)>(), sources = List<Int>()
+  for i in 0..11 {
+    pairs.grow_by(spacings[i % spacings.size] - 1, (76, 77))
+    pairs.push((60 + i, 61 + i))
+    sources.push(pairs.size)
+  }
+
+  tab = open_with_pairs(pairs, 500, 200)
+  tab.set_frame_rate(4)
+  play(tab, "C")
+  wait(1s)
+  var hues = List<Text>()
+  for i, source in sources {
+    wait(500ms)
+    hues.push(hue_of(tab, css(".glass")))
+    expect hue_of(tab, css(".source", text: "{source}")) == hues[i]
+  }
+
+  expect Set.of(hues).size == 11 and tab.count(css(".marker")) == 2
+  tab.click("{pairs.size} phrases")
+  for i, source in sources {
+    expect hue_of_note(tab, i) == hues[i] and hue_of(tab, place_of(source)) == hues[i]
+    expect hue_of(tab, css(".cards [aria-label='Phrase {source}']")) == hues[i]
+  }
+}
