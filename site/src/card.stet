@@ -5,6 +5,7 @@ import ./mirror
 import ./notes { Phrase, pitch_name }
 import ./roll
 import ./session
+import ./stage
 
 // Whether this is one of the notes by which the mirror recognized the call.
 fn is_matched(number: Int, note: Int) -> Bool {
@@ -23,7 +24,7 @@ pub view Card(phrase: Phrase, on.play) {
     class="phrase"
     class.lending={@is_lending}
     aria-label="Phrase {phrase.number}"
-    style.--hue={roll.hue(phrase.number)}
+    style.--hue={stage.hue(phrase.number)}
   >
     <div class="buttons">
       <button

@@ -45,7 +45,7 @@ view Stroke(dash: Dash, ...line) {
 
 view Answer(exchange: Exchange) {
   if mirror.sounded.first() is some(opening) {
-    <g style.--hue={roll.hue(opening.source)}>
+    <g style.--hue={stage.hue(opening.source)}>
       for i, cue in exchange.call.last_items(opening.found.length) key i {
         <Stroke class="matched" dash={@scale.dash(cue, @time)}/>
       }
@@ -61,7 +61,7 @@ view Thread(cue: Cue, source: Int, source_note: Int) {
   live dash = @scale.dash(cue, @time)
   live source_x = stage.shelf.x_of(source, source_note)
 
-  <g style.--hue={roll.hue(source)} class.sounding={mirror.is_playing and @time < cue.end}>
+  <g style.--hue={stage.hue(source)} class.sounding={mirror.is_playing and @time < cue.end}>
     if @source_x is some(x) and @dash.right >= 0.0 {
       <path class="thread" d={ribbon.thread(x, @dash, stage.has_markers)}/>
     }
@@ -79,7 +79,7 @@ view Labels(exchange: Exchange) {
     <span
       class="label source"
       style.left="{@scale.x_of(exchange.answer[start].start)}%"
-      style.--hue={roll.hue(source)}
+      style.--hue={stage.hue(source)}
     >
       "{source}"
     </span>

@@ -3,8 +3,8 @@ import ./hands { Bend, Finger, Side, glass_height, key_depth, key_width }
 import ./keys { Key }
 import ./mirror
 import ./notes { pitch_name }
-import ./roll
 import ./session
+import ./stage
 
 live played = mirror.latest?.pitches_by(mirror.playhead) else session.recorded.map(cue => cue.pitch)
 live held = session.keys_down + mirror.replying_keys
@@ -15,7 +15,7 @@ const palm = "M -44 -220 C -40 -170 -36 -140 -42 -116 C -50 -88 -68 -56 -66 -16 
 pub view Reflection() {
   live source = if mirror.is_playing { mirror.sounded.last()?.source } else { none }
 
-  <div class="glass" class.replying={@source is not none} style.--hue={roll.hue(@source else 0)}>
+  <div class="glass" class.replying={@source is not none} style.--hue={stage.hue(@source else 0)}>
     <svg
       viewBox="0 0 {keys.width * key_width} {glass_height}"
       role="img"

@@ -29,11 +29,6 @@ pub fn dashes(notes: [Note]) -> List<Dash> {
 // About how wide a phrase's number is, on a marker or a label.
 pub fn number_pixels(number: Int) -> Int { 7 * "{number}".size }
 
-// Neighbors are far apart on the color wheel, and none is the gold of the player's own notes.
-const hues: List<Int> = [195, 345, 140, 290, 40, 240, 120, 320, 170, 15, 265]
-
-pub fn hue(number: Int) -> Int { hues[(number - 1).floor_mod(hues.size)] }
-
 test "a phrase fills its card, with higher notes further up" {
   notes = [Note { pitch: 60, gap: 0, hold: 250 }, Note { pitch: 68, gap: 500, hold: 500 }]
   expect dashes(notes).map(it => (it.left.round(), it.right.round(), it.y)) == [

@@ -2,7 +2,6 @@
 import ./card { Card }
 import ./library
 import ./mirror
-import ./roll
 import ./shelving { Marker }
 import ./stage
 import ./welcome
@@ -29,7 +28,7 @@ view MarkerButton(marker: Marker) {
     aria-label="Show phrase {marker.number}"
     data-tip="Show phrase {marker.number}"
     style.width="{stage.shelf.marker_slot}%"
-    style.--hue={roll.hue(marker.number)}
+    style.--hue={stage.hue(marker.number)}
     on.click={
       mirror.pick(marker.number)
       Window.focus_match(".shelf [aria-label='Play phrase {marker.number}']", 0)

@@ -221,7 +221,7 @@ test "eleven sources have eleven colors, which are the same wherever each is sho
     sources.push(pairs.size)
   }
 
-  tab = open_with_pairs(pairs, 500, 200)
+  tab = open_with_pairs(pairs, 500, 500)
   tab.set_frame_rate(4)
   play(tab, "C")
   wait(1s)

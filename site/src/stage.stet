@@ -1,4 +1,5 @@
-// What the shelf and the loom both need to know, so that threads meet their sources.
+// What the shelf and the loom both need to know, so that threads meet and match their sources.
+import ./colors
 import ./library
 import ./mirror
 import ./shelving
@@ -13,6 +14,11 @@ pub live has_markers = not @shelf.markers.is_empty()
 
 live wanted = mirror.picked + (mirror.latest?.numbers_by_need(mirror.sounded.size) else [])
 live sources = mirror.sounded.map(it => it.source)
+
+// All of the reply counts, so that no color changes while it plays.
+live hues = colors.hues_for(mirror.latest?.reply.notes.map(it => it.source) else [])
+
+pub fn hue(number: Int) -> Int { @hues.get(number) else colors.usual_hue(number) }
 
 fn measure() -> Int { min(Window.size().0, widest) }
 
