@@ -156,7 +156,7 @@ fn sources_among(pairs: [(Pitch, Pitch)], tab: BrowserTab) -> List<Int> {
   })
 }
 
-test "each note of the longest reply has its thread on the smallest phone" {
+test "each note of the longest reply has its thread, and no numbers overlap, on a small phone" {
   set_time_limit(120s)
   pairs = pairs_up_to(77)
   tab = open_with_pairs(pairs, 300, 200)
@@ -168,6 +168,7 @@ test "each note of the longest reply has its thread on the smallest phone" {
   expect pairs.size == 272 and sources.size == 48 and Set.of(sources).size > 36
   expect_threads(tab, sources)
   expect_tidy_shelf(tab, keys)
+  expect_apart(tab.bounding_boxes(css(".source")))
 }
 
 // With few keys, a reply comes back to its earlier sources. With slow notes, the ribbon scrolls and
