@@ -53,6 +53,11 @@ fn expect_tidy_shelf(tab: BrowserTab, keys: BoundingBox) {
   expect tab.bounding_box(role(:group, "Keyboard")) == keys
 }
 
+fn expect_legible_labels(tab: BrowserTab) {
+  expect_apart(tab.bounding_boxes(css(".label, .caption")))
+  expect not tab.overflows_horizontally(css(".label"))
+}
+
 test "a reply from ten phrases has ten threads, and the keys stay where they were" {
   set_time_limit(120s)
   (width, height) = each((390, 760), (844, 390), (1280, 800))
@@ -67,6 +72,8 @@ test "a reply from ten phrases has ten threads, and the keys stay where they wer
   expect_threads(tab, [1, 2, 3, 4, 5, 6, 7, 8, 9, 10])
   expect_tidy_shelf(tab, keys)
   expect "{markers(tab)} {shelved(tab)}" == "1 2 3 4 5 6 7 8 9 10"
+  expect tab.texts(css(".source")).join(" ") == "1 2 3 4 5 6 7 8 9 10"
+  expect_legible_labels(tab)
 }
 
 fn markers(tab: BrowserTab) -> Text { tab.texts(css(".marker")).join(" ") }
@@ -168,7 +175,7 @@ test "each note of the longest reply has its thread, and no numbers overlap, on 
   expect pairs.size == 272 and sources.size == 48 and Set.of(sources).size > 36
   expect_threads(tab, sources)
   expect_tidy_shelf(tab, keys)
-  expect_apart(tab.bounding_boxes(css(".source")))
+  expect_legible_labels(tab)
 }
 
 // With few keys, a reply comes back to its earlier sources. With slow notes, the ribbon scrolls and
@@ -187,6 +194,7 @@ test "in any window and at any point of a reply, each note in view has a thread 
     wait(Duration.from_ms(gap * 4))
     expect_threads(tab, sources_among(pairs, tab))
     expect_tidy_shelf(tab, keys)
+    expect_legible_labels(tab)
   }
 }
 
