@@ -21,11 +21,9 @@ line, path { fill: none; stroke-linecap: round; vector-effect: non-scaling-strok
 .label {
   position: absolute;
   bottom: 0;
-  min-width: 18px;
   margin-left: -9px;
-  padding-inline: 4px;
   border-radius: 9px;
-  font-size: 0.72rem;
+  font-size: 11.5px;
   font-weight: 700;
   line-height: 18px;
   text-align: center;

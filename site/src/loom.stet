@@ -69,19 +69,25 @@ view Thread(cue: Cue, source: Int, source_note: Int) {
   </g>
 }
 
-// Each passage is labeled with its phrase's number, for those who can't tell the colors apart.
+// A passage is labeled with its phrase's number, for those who can't tell the colors apart.
 view Labels(exchange: Exchange) {
-  live starts = passage_starts(mirror.sounded)
+  live passages = passage_starts(mirror.sounded)
+    .map(i => (exchange.answer[i].start, exchange.reply.notes[i].source))
 
-  <span class="label you" style.left="{@scale.x_of(0)}%">"you"</span>
-  for start in @starts {
-    source = exchange.reply.notes[start].source
-    <span
-      class="label source"
-      style.left="{@scale.x_of(exchange.answer[start].start)}%"
-      style.--hue={stage.hue(source)}
-    >
-      "{source}"
-    </span>
+  for i, label in @scale.labels(@passages, stage.width) key i {
+    (left, width) = (label.left, label.width)
+    match label.source {
+      none => <span class="label you" style.left="{left}%" style.width="{width}%">"you"</span>
+      some(source) => {
+        <span
+          class="label source"
+          style.left="{left}%"
+          style.width="{width}%"
+          style.--hue={stage.hue(source)}
+        >
+          "{source}"
+        </span>
+      }
+    }
   }
 }

@@ -14,6 +14,12 @@ const drop = 18.0
 // Room is left for this many milliseconds that are still to come.
 const headroom = 600
 
+// These are in pixels. The gap allows for the browser's rounding.
+const you_pixels = 28.0
+const narrowest_label = 18
+const label_padding = 6
+const label_gap = 0.1
+
 // The ribbon shows `span` milliseconds, from `start`.
 pub data Ribbon { start: Int, span: Int }
 
@@ -42,8 +48,30 @@ pub fn Ribbon.dash(self, cue: Cue, time: Int) -> Dash {
 // that has scrolled out of view.
 pub fn thread(x: F64, note: Dash, has_markers: Bool) -> Text {
   (from, to, y) = (x.to_fixed(2), max(note.left, 0.0).to_fixed(2), note.y.to_fixed(2))
-  if has_markers { return "M {from} 0 V {drop} C {from} {top} {to} {drop + 4.0} {to} {y}" }
+  if has_markers {
+    return "M {from} 0 V {drop} C {from} {top} {to} {drop + 4.0} {to} {y}"
+  }
+
   "M {from} 0 C {from} 30 {to} 8 {to} {y}"
+}
+
+// What's written under the notes: a source's number, or "you" if `source` is none.
+pub data Label { source: Int?, left: F64, width: F64 }
+
+// Labels the call, and each passage that has room after the label before it. A passage is its
+// starting time and its source.
+pub fn Ribbon.labels(self, passages: [(Int, Int)], loom_width: Int) -> List<Label> {
+  pixel = 100.0 / F64(loom_width)
+  var labels: List<Label> = [Label { source: none, left: @x_of(0), width: you_pixels * pixel }]
+  for (start, source) in passages {
+    before = labels[labels.size - 1]
+    left = @x_of(start)
+    if left < before.left + before.width + label_gap * pixel { continue }
+    pixels = max(roll.number_pixels(source) + label_padding, narrowest_label)
+    labels.push(Label { source, left, width: F64(pixels) * pixel })
+  }
+
+  labels
 }
 
 test "the ribbon shrinks, and then scrolls" {
@@ -57,4 +85,11 @@ test "a note grows while it sounds" {
   cue = Cue { pitch: 77, start: 2000, end: 3000 }
   expect ribbon.dash(cue, 2500) == Dash { left: 14.0, right: 19.0, y: 36.0 }
   expect ribbon.dash(cue, 9000).right == 24.0
+}
+
+// Here a pixel is 10 ms. "you" takes 28 of them, one digit 18, and three digits 27.
+test "a number is left out only if the label before it is in the way" {
+  passages = [(270, 1), (290, 2), (460, 3), (480, 123), (740, 5), (760, 6), (760, 7)]
+  labels = Ribbon { start: 0, span: 9200 }.labels(passages, 1000)
+  expect labels.map(it => it.source) == [none, some(2), some(123), some(6)]
 }

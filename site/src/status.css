@@ -2,7 +2,7 @@
   position: relative;
   z-index: 2;
   display: flex;
-  align-items: center;
+  align-items: safe center;  /* A long caption runs down over the glass, and not up over the labels. */
   justify-content: center;
   height: 50px;
   padding-inline: 14px;
@@ -34,6 +34,6 @@ button {
 
 @media (max-height: 500px) {
   .narration { height: 38px }
-  .caption { font-size: 0.9rem }
+  .caption { margin-block: 7px; font-size: 0.9rem }
   button { top: calc(100% + 4px) }
 }
