@@ -1,6 +1,7 @@
 import test_tabs { css, open_tab, role, wait }
 import ./listener { Listener }
-import ./player { caption, notes_of, open_with, play, saved_text, shelved }
+import ./notes { Millis, Note, Pitch }
+import ./player { caption, notes_of, open_with, open_with_notes, play, saved_text, shelved }
 import ./speaker { Speaker }
 
 with test_tabs, Speaker = Listener {}
@@ -49,6 +50,44 @@ test "the reply has the rhythm that she played" {
     ("E4", 600, 100),
     ("F4", 750, 700),
   ]
+}
+
+// Each note of the reply to D4 alone, with its start and end. A phrase's are (pitch, gap, hold).
+fn timed_reply(phrases: [List<(Pitch, Millis, Millis)>]) -> Text {
+  tab = open_with_notes(phrases.map(notes => {
+    notes.map(((pitch, gap, hold)) => Note { pitch, gap, hold })
+  }))
+
+  play(tab, "D")
+  tab.set_frame_rate(100)
+  for _ in 0..220 { wait(10ms) }
+  heard = Speaker.mirrored
+  heard
+    .map(it => {
+      start = (it.start - heard[0].start).ms()
+      "{it.name} {start}-{start + it.hold}"
+    })
+    .join(", ")
+}
+
+test "a whole chord is let go at a splice" {
+  expect timed_reply([
+    [(62, 300, 200), (60, 300, 3000), (64, 10, 3000), (67, 10, 3000)],
+    [(67, 300, 200), (69, 300, 200), (71, 300, 200)],
+  ]) == "C4 0-320, E4 10-320, G4 20-320, A4 320-520, B4 620-820"
+}
+
+test "a held bass note is let go at a splice, unless the new passage joins a chord" {
+  (gap, reply) = each(
+    (300, "C4 0-600, E4 300-500, F4 600-1100, A4 610-1110"),
+    (61, "C4 0-361, E4 300-361, F4 361-861, A4 371-871"),
+    (60, "C4 0-3000, E4 300-500, F4 360-860, A4 370-870"),
+  )
+
+  expect timed_reply([
+    [(62, 300, 200), (60, 300, 3000), (64, 300, 200)],
+    [(64, 300, 200), (65, gap, 500), (69, 10, 500)],
+  ]) == reply
 }
 
 test "with no match the mirror is silent, and dots show where it could go on from" {
