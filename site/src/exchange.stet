@@ -20,18 +20,24 @@ pub type Exchange {
   claim every cue in @answer { cue.end <= @end }
 
 // The cues have the reply's pitches, in its order and in her rhythm. Each is held as long as she
-// held it, except that one may be let go as a splice begins.
+// held it, or until the first later splice that lets notes go, whichever comes sooner.
 spec fn is_played_as(notes: [Borrowed], cues: [Cue], from: Int) -> Bool {
   cues.size == notes.size and every i, cue in cues {
     note = notes[i].note
     cue.pitch == note.pitch
       and cue.start == (if i == 0 { from } else { cues[i - 1].start + note.gap })
+      and cue.start <= cue.end <= cue.start + note.hold
+      and every later in i + 1..cues.size {
+        if lets_go(notes, later) { cue.end <= cues[later].start }
+      }
       and (cue.end == cue.start + note.hold
-        or (i + 1 < cues.size
-          and not runs_on(notes[i].found, notes[i + 1].found)
-          and cue.end == cues[i + 1].start
-          and cue.end < cue.start + note.hold))
+        or any later in i + 1..cues.size { lets_go(notes, later) and cue.end == cues[later].start })
   }
+}
+
+// A passage begins with this note, more than 60 ms after the note before it.
+spec fn lets_go(notes: [Borrowed], i: Int) -> Bool {
+  0 < i < notes.size and not runs_on(notes[i - 1].found, notes[i].found) and notes[i].note.gap > 60
 }
 
 pub fn Exchange.new(
