@@ -53,19 +53,26 @@ pub fn Exchange.new(
   Exchange { call, call_number, reply, answer, answer_start, end }
 }
 
-// A phrase's last note is often a long one, which would drone on under the passage that's spliced
-// to it. So a note is let go at a splice, unless the next one comes soon enough to make a chord.
+// A held note would drone on under a passage that it never belonged to. So they're all let go at a
+// splice, unless the new passage comes soon enough to join a chord.
 fn answer_cues(notes: [Borrowed], from: Int) -> List<Cue> {
   claim is_played_as(notes, result, from)
 
-  var cues = timeline.cues(notes.map(it => it.note), from)
-  for i in passage_starts(notes) {
-    if i > 0 and notes[i].note.gap > chord_gap {
-      cues[i - 1].end = min(cues[i - 1].end, cues[i].start)
+  held = timeline.cues(notes.map(it => it.note), from)
+  List.filled_by(held.size, i => {
+    splice = next_letting_go(notes, i) else return held[i]
+    Cue { ..held[i], end: min(held[i].end, held[splice].start) }
+  })
+}
+
+fn next_letting_go(notes: [Borrowed], after: Size) -> Int? {
+  for i in after + 1..notes.size {
+    if notes[i].note.gap > chord_gap and not runs_on(notes[i - 1].found, notes[i].found) {
+      return i
     }
   }
 
-  cues
+  none
 }
 
 // The notes of the reply that have begun by this time.

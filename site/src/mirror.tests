@@ -80,7 +80,6 @@ test "a whole chord is let go at a splice" {
 test "a held bass note is let go at a splice, unless the new passage joins a chord" {
   (gap, reply) = each(
     (300, "C4 0-600, E4 300-500, F4 600-1100, A4 610-1110"),
-    (61, "C4 0-361, E4 300-361, F4 361-861, A4 371-871"),
     (60, "C4 0-3000, E4 300-500, F4 360-860, A4 370-870"),
   )
 

@@ -12,6 +12,10 @@ pub fn cues(notes: [Note], from: Int) -> List<Cue> {
       and cue.end == cue.start + notes[i].hold
   }
 
+  claim every i, cue in result {
+    every earlier in 0..i { result[earlier].start <= cue.start }
+  }
+
   var laid_out = List<Cue>(), start = from
   for i, note in notes {
     if i > 0 { start += note.gap }
