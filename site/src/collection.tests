@@ -1,6 +1,6 @@
-import test_tabs { BrowserTab, TabStorageArea, css, open_tab, wait }
+import test_tabs { css, open_tab, wait }
 import ./listener { Listener }
-import ./player { open_with, play, saved_text, shelved }
+import ./player { erase_everything, open_with, play, saved_text, shelved, stores_notes }
 import ./speaker { Speaker }
 
 with test_tabs, Speaker = Listener {}
@@ -53,13 +53,6 @@ test "erasing everything stops a reply that's under way" {
   expect Speaker.reply() == "D4"
 }
 
-fn erase_everything(tab: BrowserTab) {
-  tab.click(css("header button", showing: "phrase"))
-  tab.click("Erase all")
-  tab.click("Erase them")
-  tab.click("Close")
-}
-
 test "erasing everything withdraws the Undo of an earlier erasure" {
   tab = open_with(["CDE", "FGA"])
   tab.click("Erase phrase 1")
@@ -108,12 +101,6 @@ test "whatever came before it, nothing that she had played outlasts erasing ever
   play(tab, "G")
   wait(10s)
   expect Speaker.reply() == "" and tab.is_visible("0 phrases") and not stores_notes(tab)
-}
-
-fn stores_notes(tab: BrowserTab) -> Bool {
-  [TabStorageArea.local, :unsent].any(area => {
-    tab.stored_keys(area).any(key => (tab.stored(area, key) else "").contains("pitch"))
-  })
 }
 
 test "erasing everything takes saved text that couldn't be read, or only in part" {

@@ -1,6 +1,8 @@
-import test_tabs { BrowserTab, open_blank_tab, wait }
+import test_tabs { BrowserTab, open_blank_tab, open_tab, wait }
 import ./listener { Listener }
-import ./player { notes_of, open_with, play, saved_text, shelved }
+import ./player {
+  erase_everything, notes_of, open_with, open_with_text, play, saved_text, shelved, stores_notes,
+}
 import ./speaker { Speaker }
 
 with test_tabs, Speaker = Listener {}
@@ -40,4 +42,21 @@ test "what the first version saves after a rollback replaces nothing, and goes w
   expect tab.stored(:local, "phrases") == saved_text(["CD", "EF"])
   for button in ["1 phrase", "Erase all", "Erase them"] { tab.click(button) }
   expect tab.stored_keys(:local) == []
+}
+
+const apology = "Your saved phrases couldn't be read, so the mirror is starting afresh."
+
+// The second phrase has a note that's off the keyboard.
+fn one_bad_note() -> Text {
+  saved_text(["CD", "EF", "GA"]).replace(`"pitch":65`, `"pitch":200`)
+}
+
+test "the page says when it can't read her phrases, and Erase all removes them" {
+  expect not open_tab("/").is_visible(apology)
+  tab = open_with_text(one_bad_note())
+  expect shelved(tab) == "" and tab.is_visible(apology)
+  erase_everything(tab)
+  expect not stores_notes(tab)
+  tab.reload()
+  expect not tab.is_visible(apology)
 }

@@ -1,6 +1,6 @@
 // Helpers for page tests, which play tunes that are written as in tunes.tests.
 import json
-import test_tabs { BrowserTab, css, open_tab, wait }
+import test_tabs { BrowserTab, TabStorageArea, css, open_tab, wait }
 import ./memory { Memory }
 import ./notes { Note }
 import ./tunes { pitches, tune }
@@ -45,3 +45,16 @@ pub fn notes_of(tab: BrowserTab, number: Int) -> Text {
 }
 
 pub fn caption(tab: BrowserTab) -> Text { tab.texts(css(".caption")).join("") }
+
+pub fn erase_everything(tab: BrowserTab) {
+  tab.click(css("header button", showing: "phrase"))
+  tab.click("Erase all")
+  tab.click("Erase them")
+  tab.click("Close")
+}
+
+pub fn stores_notes(tab: BrowserTab) -> Bool {
+  [TabStorageArea.local, :unsent].any(area => {
+    tab.stored_keys(area).any(key => (tab.stored(area, key) else "").contains("pitch"))
+  })
+}
