@@ -27,7 +27,7 @@ pub view Collection(on.close) {
       <p class="muted">"There are none. Play a few notes, and then pause."</p>
     }
     <footer>
-      <button class="danger" disabled={library.phrases.is_empty()} on.click={erase_all()}>
+      <button class="danger" disabled={not library.can_erase_all} on.click={erase_all()}>
         "Erase all"
       </button>
       <button on.click={on.close()}>"Close"</button>

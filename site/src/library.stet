@@ -1,5 +1,6 @@
 // The kept phrases, as they're saved in this browser.
 import json
+import page { StorageArea }
 import storage
 import widgets/toasts
 import ./memory { Memory }
@@ -11,6 +12,12 @@ import ./session
 live saved = storage.slot("phrases", Memory(), area: :unsent, on.outside_change: drop_copies())
 
 pub live phrases = @saved.value.phrases
+
+// With no phrases, there may still be text that couldn't be read.
+pub live can_erase_all = not @phrases.is_empty() or @has_stored_text
+
+var has_stored_text = false
+live other_tabs = storage.watch("phrases", on.outside_change: look_for_text())
 
 pub fn keep(notes: List<Note>) -> Int { @saved.change(it => it.keep(notes)) }
 
@@ -37,14 +44,41 @@ pub fn erase_all() {
 
   drop_copies()
   session.drop_phrase()
-  @saved.set(Memory())
 
-  // A slot sets aside text that it couldn't read, or read only in part. The first version of the
-  // page may have left some too.
-  for key in ["phrases.unread", "phrases.replaced"] { _ = Storage.set(:unsent, key, none) }
-  for key in Storage.keys(:local) {
-    if key.starts_with("phrases") { _ = Storage.set(:local, key, none) }
-  }
+  // These go first, since the slot won't replace unreadable text that it has no room to set aside.
+  for (area, key) in stored_keys() { _ = Storage.set(area, key, none) }
+  @saved.set(Memory())
+  look_for_text()
+}
+
+// Beside its own key, a slot sets aside text that it couldn't read, or read only in part. The first
+// version of the page may have left some too.
+fn stored_keys() -> List<(StorageArea, Text)> {
+  [StorageArea.unsent, :local].flat_map(area => {
+    Storage.keys(area).filter(key => key.starts_with("phrases")).map(key => (area, key))
+  })
+}
+
+fn look_for_text() {
+  empty = json.encode(Memory())
+  @has_stored_text = stored_keys().any(((area, key)) => Storage.get(area, key) != empty)
+}
+
+task look_for_text_when_empty {
+  run while @phrases.is_empty()
+
+  look_for_text()
+}
+
+task report_unreadable {
+  run while @saved.is_unreadable
+
+  say_unreadable()
+}
+
+fn say_unreadable() {
+  message = "Your saved phrases couldn't be read, so the mirror is starting afresh."
+  toasts.show(message, kind: :warning, duration: 0s)
 }
 
 // A reply and an Undo each hold notes of their own. Those mustn't outlast "Erase all", or a change
@@ -59,6 +93,7 @@ task catch_up_on_return {
   loop {
     await Window.wait_for(["visibilitychange"])
     @saved.read_again()
+    look_for_text()
   }
 }
 
@@ -66,6 +101,11 @@ task catch_up_on_return {
 task move_from_first_version {
   text = Storage.get(:local, "phrases") else return
   if @saved.found is not none { return }
-  @saved.set(json.try_decode<Memory>(text) else return)
+  memory = json.try_decode<Memory>(text) else {
+    if not @saved.is_unreadable { say_unreadable() }
+    return
+  }
+
+  @saved.set(memory)
   if not @saved.has_failed { _ = Storage.set(:local, "phrases", none) }
 }

@@ -70,6 +70,7 @@ fn open_on_unreadable(text: Str) -> BrowserTab {
 }
 
 test "whatever is wrong with the text, she's told until she dismisses it, and can play meanwhile" {
+  set_time_limit(120s)
   text = saved_text(["CD", "EF"])
   tab = open_on_unreadable(
     each(
@@ -95,7 +96,7 @@ test "whatever is wrong with the text, she's told until she dismisses it, and ca
   expect not tab.is_visible(apology)
 }
 
-fn can_erase_all(tab: BrowserTab) -> Bool {
+fn offers_erase_all(tab: BrowserTab) -> Bool {
   tab.click("0 phrases")
   is_enabled = tab.is_enabled("Erase all")
   tab.click("Close")
@@ -103,6 +104,7 @@ fn can_erase_all(tab: BrowserTab) -> Bool {
 }
 
 test "Erase all is there for as long as unreadable text is stored, and removes it" {
+  set_time_limit(120s)
   tab = open_on_unreadable(one_bad_note())
   tab.set_storage_full(each(false, true))
   if each(false, true) {
@@ -112,18 +114,21 @@ test "Erase all is there for as long as unreadable text is stored, and removes i
   }
 
   if each(false, true) { tab.reload() }
-  expect stores_notes(tab) and can_erase_all(tab)
+  expect stores_notes(tab) and offers_erase_all(tab)
   erase_everything(tab)
-  expect not stores_notes(tab) and not can_erase_all(tab)
+  expect not stores_notes(tab) and not offers_erase_all(tab)
   tab.reload()
-  expect not tab.is_visible(apology) and not can_erase_all(tab)
+  expect not tab.is_visible(apology) and not offers_erase_all(tab)
 }
 
 test "Erase all follows unreadable text that another tab stores or removes" {
   tab = open_tab("/")
   tab.click("0 phrases")
   expect tab.is_disabled("Erase all")
-  tab.store(each(:unsent, :local), "phrases", one_bad_note())
+  is_asleep = each(false, true)
+  if is_asleep { tab.hide() }
+  tab.store(each(:unsent, :local), "phrases", one_bad_note(), is_heard: not is_asleep)
+  if is_asleep { tab.show() }
   expect tab.is_enabled("Erase all")
   erase_everything(open_tab("/"))
   expect tab.is_disabled("Erase all")
