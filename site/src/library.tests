@@ -1,9 +1,11 @@
+import json
 import test_tabs { BrowserTab, css, open_blank_tab, open_tab, wait }
 import ./listener { Listener }
 import ./player {
   erase_everything, notes_of, open_with, open_with_text, play, saved_text, shelved, stores_notes,
 }
 import ./speaker { Speaker }
+import ./tunes { tune }
 
 with test_tabs, Speaker = Listener {}
 
@@ -141,4 +143,30 @@ test "phrases that can be read get no apology, wherever they were saved" {
   tab.store(:local, "phrases", one_bad_note())
   tab.reload()
   expect shelved(tab) == "1" and not tab.is_visible(apology)
+}
+
+fn open_on_phrases(saved_phrases: [Phrase]) -> BrowserTab {
+  tab = open_with_text(`{"phrases":` + json.encode(saved_phrases.list()) + "}")
+  tab.set_frame_rate(4)
+  tab
+}
+
+// The notes on each card, with a * if it's favored.
+fn cards(tab: BrowserTab) -> List<Text> {
+  tab.texts(css(".shelf .listen")).map(text => {
+    number = text.to_int() else panic("a card shows its number")
+    is_favored = tab.attribute("Favor phrase {number}", "aria-pressed") == "true"
+    "{notes_of(tab, number)}{if is_favored { "*" } else { "" }}"
+  })
+}
+
+const largest = 9223372036854775807
+
+test "after the largest phrase number, the next phrase is still kept and answered" {
+  tab = open_on_phrases([Phrase { number: largest, notes: tune("CDE"), is_favored: true }])
+  play(tab, "GC")
+  wait(3s)
+  expect Speaker.reply() == "D4 E4"
+  tab.reload()
+  expect cards(tab) == ["C4 D4 E4*", "G4 C4"]
 }
