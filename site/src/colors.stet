@@ -3,7 +3,11 @@
 // Neighbors are far apart on the color wheel, and none is the gold of the player's own notes.
 const hues: List<Int> = [195, 345, 140, 290, 40, 240, 120, 320, 170, 15, 265]
 
-pub fn usual_hue(number: Int) -> Int { hues[(number - 1).floor_mod(hues.size)] }
+pub fn usual_hue(number: Int) -> Int {
+  claim never panics
+
+  hues[(number - 1).floor_mod(hues.size)]
+}
 
 // The hue of each source of a reply. That's its usual one, unless an earlier source has taken it.
 // Once they're all taken, they can each be used again.

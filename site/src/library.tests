@@ -170,3 +170,31 @@ test "after the largest phrase number, the next phrase is still kept and answere
   tab.reload()
   expect cards(tab) == ["C4 D4 E4*", "G4 C4"]
 }
+
+test "whatever numbers and settings are saved, she can play, keep her phrases and be answered" {
+  set_time_limit(120s)
+  smallest = -largest - 1
+  (first, second) = each(
+    (smallest, smallest + 1),
+    (smallest, largest),
+    (-1, 0),
+    (1, largest - 1),
+    (largest - 1, largest),
+    (9007199254740991, 9007199254740992),
+  )
+
+  tab = open_on_phrases([
+    Phrase { number: first, notes: tune("CDE"), is_favored: true },
+    Phrase { number: second, notes: [] },
+  ])
+
+  tab.store(:local, "settings", `{"patience":7}`)
+  for letters in ["GC", "AC"] {
+    play(tab, letters)
+    wait(3s)
+  }
+
+  expect Speaker.reply() == "D4 E4 D4 E4" and tab.count(css(".loom .thread")) == 2
+  tab.reload()
+  expect cards(tab) == ["C4 D4 E4*", "", "G4 C4", "A4 C4"]
+}

@@ -18,6 +18,7 @@ pub fn Memory.new() -> Memory { Memory { phrases: [] } }
 pub fn Memory.keep(edit self, notes: [Note]) -> Int {
   claim @phrases == old @phrases + [Phrase { number: result, notes }]
   claim every phrase in old @phrases { phrase.number < result }
+  claim never panics
 
   number = @next_number()
   @phrases.push(Phrase { number, notes })
@@ -35,6 +36,7 @@ pub fn Memory.erase(edit self, number: Int) {
 pub fn Memory.restore(edit self, phrase: Phrase) {
   spec is_taken = old @phrases.any(kept => kept.number == phrase.number)
   claim @phrases.size == old @phrases.size + 1
+  claim never panics
 
   // It's put in among the others, which are all unchanged and in the order that they had.
   claim any place in 0..@phrases.size {
