@@ -37,7 +37,7 @@ spec fn is_played_as(notes: [Borrowed], cues: [Cue], from: Int) -> Bool {
 
 // A passage begins with this note, more than 60 ms after the note before it.
 spec fn lets_go(notes: [Borrowed], i: Int) -> Bool {
-  0 < i < notes.size and not runs_on(notes[i - 1].found, notes[i].found) and notes[i].note.gap > 60
+  0 < i < notes.size and notes[i].note.gap > 60 and not runs_on(notes[i - 1].found, notes[i].found)
 }
 
 pub fn Exchange.new(
