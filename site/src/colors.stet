@@ -6,7 +6,7 @@ const hues: List<Int> = [195, 345, 140, 290, 40, 240, 120, 320, 170, 15, 265]
 pub fn usual_hue(number: Int) -> Int {
   claim never panics
 
-  hues[(number - 1).floor_mod(hues.size)]
+  hues[(number.floor_mod(hues.size) - 1).floor_mod(hues.size)]
 }
 
 // The hue of each source of a reply. That's its usual one, unless an earlier source has taken it.

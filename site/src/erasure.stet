@@ -42,19 +42,19 @@ pub fn live_through(history: History) -> Mirrors {
   claim sound_alike(result.forgetful.phrases, result.innocent.phrases)
 
   var mirrors = Mirrors { forgetful: history.before, innocent: history.before }
-  number = mirrors.forgetful.keep(history.notes)
+  _ = mirrors.forgetful.keep(history.notes)
   var extra = history.before.phrases.size
   for step in history.meanwhile {
-    invariant mirrors.differ_only_at(extra) and mirrors.forgetful.phrases[extra].number == number
+    invariant mirrors.differ_only_at(extra)
+      and mirrors.forgetful.phrases[extra].notes == history.notes
 
     match step {
-      :favor_extra(is_favored) => mirrors.forgetful.set_favored(number, is_favored)
+      :favor_extra(is_favored) => take_step(edit mirrors.forgetful, :favor(extra, is_favored))
       else => extra = mirrors.step_around(extra, step)
     }
   }
 
-  proof only_one_goes(mirrors.forgetful, extra)
-  mirrors.forgetful.erase(number)
+  take_step(edit mirrors.forgetful, :erase(extra))
   for step in history.afterward {
     // From here on, only the phrases' numbers can tell the two apart.
     invariant sound_alike(mirrors.forgetful.phrases, mirrors.innocent.phrases)
@@ -78,7 +78,7 @@ spec fn Mirrors.differ_only_at(self, extra: Int) -> Bool {
 fn Mirrors.step_around(edit self, extra: Size, step: Step) -> Size {
   proved require @differ_only_at(extra)
   claim @differ_only_at(result)
-  claim @forgetful.phrases[result] == old @forgetful.phrases[extra]
+  claim @forgetful.phrases[result].notes == old @forgetful.phrases[extra].notes
 
   take_step(edit @innocent, step)
   take_step(edit @forgetful, match step {

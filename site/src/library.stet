@@ -35,6 +35,9 @@ action offer_undo(phrase: Phrase) {
   overlap if running
 
   if await toasts.show_with_button("Phrase {phrase.number} is erased.", "Undo", duration: 6s) {
+    // If it needs a new number, they may all change, and a reply knows its sources by theirs.
+    is_taken = @phrases.any(it => it.number == phrase.number)
+    if is_taken and @saved.value.is_out_of_numbers() { mirror.forget() }
     @saved.change(it => it.restore(phrase))
   }
 }

@@ -198,3 +198,17 @@ test "whatever numbers and settings are saved, she can play, keep her phrases an
   tab.reload()
   expect cards(tab) == ["C4 D4 E4*", "", "G4 C4", "A4 C4"]
 }
+
+test "an Undo that renumbers the phrases leaves no thread pointing at an old number" {
+  tab = open_on_phrases([
+    Phrase { number: largest - 1, notes: tune("CDE") },
+    Phrase { number: largest, notes: tune("AB"), is_favored: true },
+  ])
+
+  tab.click("Erase phrase {largest}")
+  play(tab, "GC")
+  wait(2s)
+  expect tab.count(css(".loom .thread")) == 2
+  tab.click("Undo")
+  expect cards(tab) == ["C4 D4 E4", "G4 C4", "A4 B4*"] and tab.count(css(".borrowed")) == 0
+}

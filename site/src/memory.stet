@@ -1,7 +1,7 @@
 // The phrases that the player has kept. This is all that the mirror knows: it has no tables of
 // counts and no counter, in which an erased phrase could linger.
 import json { Json }
-import ./notes { Note, Phrase }
+import ./notes { Note, Phrase, sound_alike }
 
 pub type Memory { pub readonly phrases: List<Phrase> }
   // The oldest comes first, and no two have the same number.
@@ -16,11 +16,15 @@ pub fn Memory.new() -> Memory { Memory { phrases: [] } }
 
 // Keeps these notes as the newest phrase, and returns its number.
 pub fn Memory.keep(edit self, notes: [Note]) -> Int {
-  claim @phrases == old @phrases + [Phrase { number: result, notes }]
-  claim every phrase in old @phrases { phrase.number < result }
+  claim sound_alike(@phrases, old @phrases + [Phrase { number: result, notes }])
+  claim @phrases[@phrases.size - 1].number == result
+  claim if not old @is_out_of_numbers() {
+    @phrases == old @phrases + [Phrase { number: result, notes }]
+  }
+
   claim never panics
 
-  number = @next_number()
+  number = @free_number()
   @phrases.push(Phrase { number, notes })
   number
 }
@@ -38,9 +42,12 @@ pub fn Memory.restore(edit self, phrase: Phrase) {
   claim @phrases.size == old @phrases.size + 1
   claim never panics
 
-  // It's put in among the others, which are all unchanged and in the order that they had.
+  // It's put in among the others, which keep their order. They're unchanged, unless it needs a new
+  // number and there's none left.
   claim any place in 0..@phrases.size {
-    @phrases[..place] + @phrases[place + 1..] == old @phrases
+    others = @phrases[..place] + @phrases[place + 1..]
+    sound_alike(others, old @phrases)
+      and (others == old @phrases or (is_taken and old @is_out_of_numbers()))
       and @phrases[place].notes == phrase.notes
       and @phrases[place].is_favored == phrase.is_favored
       and if is_taken {
@@ -51,7 +58,8 @@ pub fn Memory.restore(edit self, phrase: Phrase) {
   }
 
   if @phrases.any(kept => kept.number == phrase.number) {
-    @phrases.push(Phrase { ..phrase, number: @next_number() })
+    number = @free_number()
+    @phrases.push(Phrase { ..phrase, number })
   } else {
     place = @phrases.find_where(kept => kept.number > phrase.number) else @phrases.size
     @phrases.insert(place, phrase)
@@ -68,7 +76,16 @@ pub fn Memory.set_favored(edit self, number: Int, is_favored: Bool) {
   @phrases[place].is_favored = is_favored
 }
 
-fn Memory.next_number(self) -> Int { (@phrases.last()?.number else 0) + 1 }
+pub fn Memory.is_out_of_numbers(self) -> Bool { @phrases.last()?.number == Int.max_value() }
+
+// A number above all the others. If there's none, the phrases are numbered afresh from 1.
+fn Memory.free_number(edit self) -> Int {
+  if @is_out_of_numbers() {
+    @phrases = List.filled_by(@phrases.size, i => Phrase { ..@phrases[i], number: i + 1 })
+  }
+
+  (@phrases.last()?.number else 0) + 1
+}
 
 spec fn after_keeping_and_erasing(before: Memory, notes: [Note]) -> Memory {
   var memory = before
@@ -77,9 +94,11 @@ spec fn after_keeping_and_erasing(before: Memory, notes: [Note]) -> Memory {
   memory
 }
 
-// A phrase that's kept and then erased leaves the memory just as if it had never been played.
+// A phrase that's kept and then erased leaves the memory just as if it had never been played,
+// except that keeping it may have renumbered the others.
 pub proof fn erasing_leaves_no_trace(before: Memory, notes: [Note]) {
-  claim after_keeping_and_erasing(before, notes) == before
+  claim sound_alike(after_keeping_and_erasing(before, notes).phrases, before.phrases)
+  claim if not before.is_out_of_numbers() { after_keeping_and_erasing(before, notes) == before }
 }
 
 spec fn after_erasing_and_restoring(before: Memory, phrase: Phrase) -> Memory {

@@ -58,6 +58,14 @@ test "a phrase that comes back as the newest keeps its star, and so do the other
   expect listed(memory) == ["1 CD*", "2 GA", "3 Bc", "4 EF*"]
 }
 
+test "the phrases are renumbered only once the numbers run out" {
+  var memory = memory_of(["CD"])
+  memory.restore(Phrase { number: Int.max_value() - 1, notes: tune("EF"), is_favored: true })
+  expect memory.keep(tune("GA")) == Int.max_value()
+  expect memory.keep(tune("Bc")) == 4
+  expect listed(memory) == ["1 CD", "2 EF*", "3 GA", "4 Bc"]
+}
+
 test "saved text is refused if it repeats a number or has a note that's off the keyboard" {
   saved = json.encode(memory_of(["CD", "EF"]))
   expect json.try_decode<Memory>(saved) == memory_of(["CD", "EF"])
