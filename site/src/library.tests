@@ -212,3 +212,19 @@ test "an Undo that renumbers the phrases leaves no thread pointing at an old num
   tab.click("Undo")
   expect cards(tab) == ["C4 D4 E4", "G4 C4", "A4 B4*"] and tab.count(css(".borrowed")) == 0
 }
+
+test "however long the numbers are, each card's buttons stay on it, and the page doesn't scroll" {
+  set_time_limit(120s)
+  first = each(2000, largest - 10)
+  tab = open_on_phrases(List.filled_by(6, i => {
+    Phrase { number: first + i, notes: tune("CDEFGAB"[i..i + 2]) }
+  }))
+
+  tab.resize(320, 640)
+  play(tab, "C")
+  wait(4s)
+  expect tab.count(css(".marker")) == 2 and not tab.overflows_horizontally(css("html"))
+  card = tab.bounding_box(css("[aria-label='Phrase {first + 2}']"))
+  cross = tab.bounding_box("Erase phrase {first + 2}")
+  expect cross.x + cross.width <= card.x + card.width
+}
