@@ -44,7 +44,17 @@ button {
 }
 
 button:hover { background: #fff1; color: #fff }
-.listen { margin-right: auto; color: var(--tint); font-weight: 700 }
+
+/* A number that's too long is cut off, to leave room for the other two buttons. */
+.listen {
+  justify-content: safe center;
+  max-width: calc(100% - 52px);
+  margin-right: auto;
+  overflow: hidden;
+  color: var(--tint);
+  font-weight: 700;
+}
+
 .favor[aria-pressed="true"] { color: var(--tint) }
 .favor[aria-pressed="true"] :global(svg) { fill: currentColor }
 
@@ -66,5 +76,6 @@ line { stroke: var(--tint); stroke-linecap: round; vector-effect: non-scaling-st
 
 @container (max-width: 110px) {
   button { min-width: 21px; padding: 0 2px }
+  .listen { max-width: calc(100% - 36px); padding: 0 }
   .listen :global(svg) { display: none }
 }

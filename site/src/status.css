@@ -25,6 +25,7 @@ button {
   line-height: 1.2;
   text-align: center;
   text-wrap: balance;
+  pointer-events: none;  /* With very long numbers, it can reach the keys. */
 }
 
 @media (max-width: 700px) {
