@@ -40,7 +40,7 @@ pub view Help(on.close) {
       </dd>
       <dt>"Follow the threads."</dt>
       <dd>
-        "Each runs from a note of the reply to the note of yours that it borrowed. The mirror invents nothing, so every step that it takes is one that you took first."
+        "Each runs from a note of the reply to the note of yours that it borrowed. If that phrase has no room for a card, it has a marker, which you can press to get one. The mirror invents nothing, so every step that it takes is one that you took first."
       </dd>
       <dt>"Steer it."</dt>
       <dd>
