@@ -9,8 +9,8 @@
 /* The cards' frames make way, so that a marker doesn't look like part of the one above it. */
 .marked { --frame-lift: 3px }
 
-/* The markers hang over the top of the loom, so they move nothing. They have to end above `drop` in
-   ribbon.stet. */
+/* The markers hang over the top of the loom, so they move nothing. `drop` in ribbon.stet takes the
+   threads past them. */
 .markers { position: absolute; inset: 100% 0 auto; display: flex }
 
 .marker {
