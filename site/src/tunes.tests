@@ -1,5 +1,6 @@
 // Helpers that let a test write a tune as letters. Capitals are the lower octave, as in "CDEFGABc".
-import ./notes { Note, Phrase, Pitch }
+// A chord is in square brackets, in the order that its notes land.
+import ./notes { Millis, Note, Phrase, Pitch }
 
 const letters = "C.D.EF.G.A.Bc.d.ef"
 
@@ -8,7 +9,21 @@ pub fn pitches(letters_played: Str) -> List<Pitch> {
 }
 
 pub fn tune(letters_played: Str) -> List<Note> {
-  pitches(letters_played).map(pitch => Note { pitch, gap: 300, hold: 200 })
+  var notes = List<Note>()
+  for part in letters_played.split(']') {
+    (singles, chord) = part.cut('[')
+    for pitch in pitches(singles) { notes.push(Note { pitch, gap: 300, hold: 200 }) }
+    for i, pitch in pitches(chord else "") {
+      notes.push(Note { pitch, gap: if i == 0 { 300 } else { 10 }, hold: 200 })
+    }
+  }
+
+  notes
+}
+
+// Each note is a pitch, a gap and a hold.
+pub fn timed(notes: [(Pitch, Millis, Millis)]) -> List<Note> {
+  notes.map(((pitch, gap, hold)) => Note { pitch, gap, hold })
 }
 
 pub fn spelled(notes: [Note]) -> Text {
