@@ -3,16 +3,20 @@ import json
 import test_tabs { BrowserTab, TabStorageArea, css, open_tab, wait }
 import ./memory { Memory }
 import ./notes { Note }
-import ./tunes { pitches, tune }
+import ./timeline
+import ./tunes { tune }
 
-// Each note lasts 200 ms, and the next begins 100 ms later. This returns as the last key comes up.
-pub fn play(tab: BrowserTab, letters: Str) {
-  for i, pitch in pitches(letters) {
-    if i > 0 { wait(100ms) }
+pub fn play(tab: BrowserTab, letters: Str) { play_notes(tab, tune(letters)) }
+
+// This returns as the last key comes up.
+pub fn play_notes(tab: BrowserTab, notes: [Note]) {
+  moves = timeline.cues(notes, 0).flat_map(cue => [(cue.start, true, cue.pitch), (cue.end, false, cue.pitch)])
+  var now = 0
+  for (time, is_down, pitch) in moves.sorted() {
+    if time > now { wait(Duration.from_ms(time - now)) }
+    now = time
     key = "awsedftgyhujkolp;'"[pitch - 60..pitch - 59]
-    tab.key_down(key)
-    wait(200ms)
-    tab.key_up(key)
+    if is_down { tab.key_down(key) } else { tab.key_up(key) }
   }
 }
 

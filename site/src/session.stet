@@ -5,6 +5,7 @@ import ./notes { Note, Phrase, Pitch }
 import ./recording { Take }
 import ./settings
 import ./speaker { Speaker }
+import ./steps { steps_of }
 import ./timeline
 
 // What holds a key down: one of the computer's keys, or a finger or the mouse.
@@ -80,12 +81,12 @@ pub fn drop_phrase() {
   @current = Take()
 }
 
-// Returns the phrase's notes, and its number if it's kept. A single note has no pair in it for the
-// mirror to borrow, so that's answered but not kept.
+// Returns the phrase's notes, and its number if it's kept. A lone note or chord has no next step
+// for the mirror to borrow, so that's answered but not kept.
 fn end_phrase() -> (List<Note>, Int?) {
   notes = @current.notes(now())
   @current = Take()
-  number: Int? = if notes.size > 1 { library.keep(notes) } else { none }
+  number: Int? = if steps_of(notes).size > 1 { library.keep(notes) } else { none }
   (notes, number)
 }
 
