@@ -30,6 +30,9 @@ CALL, REPLY_START = press("KeyA", 100, 300), 1500
 PILE = [(60, 0, 100), (64, 300, 4000), (67, 100, 4000), (71, 500, 4000), (74, 600, 4000)]
 CUT = REPLY_START + 560
 
+# This C is let go at once, so it joins no chord, and the call leads to whatever comes after it.
+LEAD_IN = [(60, 0, 0)]
+
 
 class Sound(unittest.TestCase):
     @classmethod
@@ -142,7 +145,9 @@ class Sound(unittest.TestCase):
 
     def test_a_reply_to_a_chord_does_not_clip(self):
         chord = [(pitch, 3, 1500) for pitch in (60, 64, 67, 72)]
-        recording = self.studio.record(4, CALL, [chord, chord[::-1]], has_echo=True, is_stereo=True)
+        phrase = LEAD_IN + chord + chord[::-1]
+        recording = self.studio.record(4, CALL, [phrase], has_echo=True, is_stereo=True)
+        self.assertGreater(recording.peak(REPLY_START, 4000), AUDIBLE)
         self.assertLess(recording.peak(0, 4000), 1)
 
     def test_no_pile_of_notes_clips_in_either_voice(self):
@@ -150,9 +155,10 @@ class Sound(unittest.TestCase):
         piles = {"unison": [60] * 54, "chord": [60, 64, 67] * 18, "cluster": [*range(60, 78)] * 3}
         for start, pile, gap in itertools.product(starts, piles, (0, 30)):
             with self.subTest(start=start, pile=pile, gap=gap):
-                phrase = [(pitch, gap, 2000) for pitch in piles[pile]]
+                phrase = LEAD_IN + [(pitch, gap, 2000) for pitch in piles[pile]]
                 recording = self.studio.record(3, starts[start], [phrase], has_echo=True, is_stereo=True)
                 self.assertTrue(AUDIBLE < (peak := recording.peak(0, 3000)) < 1, peak)
+                self.assertGreater(recording.peak(REPLY_START, 3000), AUDIBLE)
 
 
 if __name__ == "__main__":

@@ -16,7 +16,7 @@ fn is_matched(number: Int, note: Int) -> Bool {
 
 pub view Card(phrase: Phrase, on.play) {
   live dashes = roll.dashes(phrase.notes)
-  live lent = mirror.sounded.filter(it => it.source == phrase.number).map(it => it.found.next)
+  live lent = mirror.sounded.filter(it => it.source == phrase.number).map(it => it.place)
   live is_lending = mirror.is_playing and mirror.sounded.last()?.source == phrase.number
   live names = phrase.notes.map(note => pitch_name(note.pitch)).join(" ")
 

@@ -1,7 +1,7 @@
 // Plays chords to the page, and reads back what it keeps, plays and shows.
-import test_tabs { open_tab, wait }
+import test_tabs { BrowserTab, css, open_tab, wait }
 import ./listener { Listener }
-import ./player { notes_of, play, play_notes, shelved }
+import ./player { notes_of, open_with, open_with_notes, open_with_text, play, play_notes, shelved }
 import ./speaker { Speaker }
 import ./tunes { timed }
 
@@ -23,4 +23,59 @@ test "a slide is kept, and borrowed from as single notes" {
   play(tab, "C")
   wait(2s)
   expect Speaker.reply() == "D4 E4"
+}
+
+// The letters that are typed for the keys that have dots.
+fn dots(tab: BrowserTab) -> Text { tab.texts(css(".key.known")).join(" ") }
+
+test "a chord is recognized in any order, and answered with whole chords" {
+  tab = open_with(["[CEG][AFc][dBG]"])
+  expect dots(tab) == "G K"
+  play(tab, "[GCE]")
+
+  // The listener reads the test's clock, which keeps up with the page's only over short waits.
+  tab.set_frame_rate(100)
+  for _ in 0..220 { wait(10ms) }
+  expect Speaker.timed_reply()
+    == "A4 0-200, F4 10-210, C5 20-220, D5 320-520, B4 330-530, G4 340-540"
+  expect tab.count(css(".loom .thread")) == 6 and tab.count(css(".shelf .thread")) == 6
+  expect tab.count(css(".lent")) == 6 and tab.count(css(".lent ~ .dash:not(.lent)")) == 0
+  expect shelved(tab) == "1"
+}
+
+test "only the top note of a step that goes on has a dot" {
+  (gap, dotted) = each((30, "S G"), (31, "S D"))
+  tab = open_with_notes([
+    timed([(62, 300, 200), (60, 300, 200), (64, 30, 200), (67, gap, 200), (71, 1, 200)]),
+  ])
+
+  expect dots(tab) == dotted
+}
+
+test "phrases that were saved as runs of notes are heard as chords, and lose nothing" {
+  chord = `{"pitch":60,"gap":0,"hold":200},{"pitch":64,"gap":10,"hold":200},`
+    + `{"pitch":67,"gap":10,"hold":200}`
+  saved = `{"phrases":[{"number":1,"notes":[`
+    + chord
+    + `],"is_favored":false},`
+    + `{"number":2,"notes":[`
+    + chord
+    + `,{"pitch":69,"gap":300,"hold":200}],"is_favored":false},`
+    + `{"number":3,"notes":[{"pitch":67,"gap":0,"hold":200},{"pitch":71,"gap":300,"hold":200}],`
+    + `"is_favored":false}]}`
+  tab = open_with_text(saved)
+  tab.set_frame_rate(4)
+  expect [1, 2, 3].map(number => notes_of(tab, number)) == ["C4 E4 G4", "C4 E4 G4 A4", "G4 B4"]
+  play(tab, "[EGC]")
+  wait(2s)
+  expect Speaker.reply() == "A4" and tab.stored(:unsent, "phrases") == saved
+  for (erased, reply) in [(2, "B4"), (3, "")] {
+    tab.click("Erase phrase {erased}")
+    Speaker.mirrored.clear()
+    play(tab, "[EGC]")
+    wait(2s)
+    expect Speaker.reply() == reply
+  }
+
+  expect dots(tab) == "" and shelved(tab) == "1"
 }

@@ -1,7 +1,7 @@
 // The proof that an erased phrase leaves no influence on later replies. It follows two mirrors, of
 // which only one ever hears the phrase. The page runs none of this.
 import ./memory { Memory, only_one_goes }
-import ./notes { Note, Pitch, sound_alike }
+import ./notes { Note, sound_alike }
 import ./reply { Reach, compose, composing_ignores_numbers, is_same_music }
 
 // What she does at both mirrors. `place` counts from the oldest of the phrases that both have, and
@@ -21,7 +21,7 @@ pub data Mirrors { forgetful: Memory, innocent: Memory }
 // Whatever she then plays, the two give the same reply, note for note.
 pub proof fn erased_phrase_has_no_influence(
   history: History,
-  call: [Pitch],
+  call: [Note],
   reach: Reach,
   seed: Int,
 ) {

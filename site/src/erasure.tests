@@ -1,4 +1,4 @@
-import ./tunes { pitches, spelled, tune }
+import ./tunes { spelled, tune }
 
 fn listed(memory: Memory) -> List<Text> {
   memory.phrases.map(it => "{it.number} {spelled(it.notes)}{if it.is_favored { "*" } else { "" }}")
@@ -37,7 +37,7 @@ test "an erased phrase can change where Undo puts another, but not the odds of a
     == if has_heard_extra { "1 CDE, 2 FDGA, 4 BDGc*" } else { "1 CDE, 2 BDGc*, 3 FDGA" }
 
   replies = List.filled_by(3000, seed => {
-    spelled(compose(memory.phrases, pitches("D"), :three, seed).notes.map(it => it.note))
+    spelled(compose(memory.phrases, tune("D"), :three, seed).notes.map(it => it.note))
   })
 
   for (reply, fewest, most) in [("E", 439, 561), ("GA", 439, 561), ("Gc", 1923, 2077)] {

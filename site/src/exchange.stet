@@ -1,6 +1,6 @@
 // A call and the mirror's reply to it, laid out on one timeline.
 import ./notes { Note, Pitch }
-import ./reply { Borrowed, Reply, runs_on }
+import ./reply { Borrowed, Reply }
 import ./timeline { Cue }
 
 // Notes that begin within this many milliseconds are heard as a chord.
@@ -37,7 +37,7 @@ spec fn is_played_as(notes: [Borrowed], cues: [Cue], from: Int) -> Bool {
 
 // A passage begins with this note, more than 60 ms after the note before it.
 spec fn lets_go(notes: [Borrowed], i: Int) -> Bool {
-  0 < i < notes.size and notes[i].note.gap > 60 and not runs_on(notes[i - 1].found, notes[i].found)
+  0 < i < notes.size and notes[i].note.gap > 60 and not notes[i].runs_on_from(notes[i - 1])
 }
 
 pub fn Exchange.new(
@@ -67,9 +67,7 @@ fn answer_cues(notes: [Borrowed], from: Int) -> List<Cue> {
 
 fn next_letting_go(notes: [Borrowed], after: Size) -> Int? {
   for i in after + 1..notes.size {
-    if notes[i].note.gap > chord_gap and not runs_on(notes[i - 1].found, notes[i].found) {
-      return i
-    }
+    if notes[i].note.gap > chord_gap and not notes[i].runs_on_from(notes[i - 1]) { return i }
   }
 
   none
@@ -96,7 +94,5 @@ pub fn Exchange.numbers_by_need(self, sounded_count: Size) -> List<Int> {
 
 // The positions of the notes at which the mirror takes up a passage: its first, and each splice.
 pub fn passage_starts(notes: [Borrowed]) -> List<Int> {
-  List
-    .filled_by(notes.size, i => i)
-    .filter(i => i == 0 or not runs_on(notes[i - 1].found, notes[i].found))
+  List.filled_by(notes.size, i => i).filter(i => i == 0 or not notes[i].runs_on_from(notes[i - 1]))
 }

@@ -2,11 +2,16 @@ import ./matching { Match }
 
 fn borrowed(source: Int, next: Int, gap: Int) -> Borrowed {
   found = Match { phrase: source - 1, next, length: 1 }
-  Borrowed { note: Note { pitch: 60, gap, hold: 900 }, source, found }
+  Borrowed { note: Note { pitch: 60, gap, hold: 900 }, source, place: next, found }
 }
 
 fn exchange_of(notes: List<Borrowed>) -> Exchange {
-  Exchange([Note { pitch: 62, gap: 0, hold: 300 }], 9, Reply { notes, ending: :rested }, 700)
+  Exchange(
+    [Note { pitch: 62, gap: 0, hold: 300 }],
+    9,
+    Reply { choices: [], notes, ending: :rested },
+    700,
+  )
 }
 
 test "a long note is let go at a splice, but not within a passage or a chord" {

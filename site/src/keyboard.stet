@@ -5,6 +5,8 @@ import ./matching
 import ./notes { pitch_name }
 import ./session
 
+live scores = matching.scores_of(library.phrases)
+
 pub fn key_down(event: KeyEvent) {
   // A Mac reports no key as let go while Command is down.
   if event.key == "Meta" { session.release_all() }
@@ -59,7 +61,7 @@ pub view Keyboard() {
 }
 
 view PianoKey(piano_key: Key) {
-  live is_known = matching.can_continue_from(library.phrases, piano_key.pitch)
+  live is_known = matching.can_continue_from(@scores, piano_key.pitch)
 
   <div
     class="key"

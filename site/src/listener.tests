@@ -22,3 +22,13 @@ pub Listener is Speaker {
 
 // The notes that the mirror has played.
 pub fn Listener.reply(self) -> Text { @mirrored.map(it => it.name).join(" ") }
+
+// Each of those with its start and end, in milliseconds from the first.
+pub fn Listener.timed_reply(self) -> Text {
+  @mirrored
+    .map(it => {
+      start = (it.start - @mirrored[0].start).ms()
+      "{it.name} {start}-{start + it.hold}"
+    })
+    .join(", ")
+}

@@ -53,7 +53,7 @@ view Answer(exchange: Exchange) {
   }
 
   for i, borrowed in mirror.sounded key i {
-    <Thread cue={exchange.answer[i]} source={borrowed.source} source_note={borrowed.found.next}/>
+    <Thread cue={exchange.answer[i]} source={borrowed.source} source_note={borrowed.place}/>
   }
 }
 

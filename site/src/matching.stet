@@ -1,39 +1,55 @@
-// Finds where the kept phrases carry on from the notes that have just been heard.
-import ./notes { Note, Phrase, Pitch, sound_alike }
+// Finds where the kept phrases carry on from the steps that have just been heard.
+import ./notes { Phrase, Pitch }
+import ./steps { Step, steps_of }
 
-// In `phrases[phrase]`, the note at `next` comes just after the context's last `length` notes.
+// A phrase as the mirror hears it. Its number is left out, since that can show that an earlier
+// phrase was erased, and so mustn't sway a reply.
+pub data Score { steps: List<Step>, is_favored: Bool }
+
+pub fn scores_of(phrases: [Phrase]) -> List<Score> {
+  phrases.map(phrase => Score { steps: steps_of(phrase.notes), is_favored: phrase.is_favored })
+}
+
+// In `scores[phrase]`, the step at `next` comes just after the context's last `length` steps. With
+// a length of 0, only the top note of the last step is shared, so any whole step outranks it.
 pub data Match { phrase: Int, next: Int, length: Int }
+
+pub fn Match.is_by_top_note(self) -> Bool { @length == 0 }
 
 // The definition of a match, which the claims here and in reply.stet are stated by. A passage that
 // ends its phrase isn't one, since there would be nothing to play next.
-pub spec fn leads_up_to(context: [Pitch], notes: [Note], next: Int, length: Int) -> Bool {
-  1 <= length <= context.size
-    and length <= next < notes.size
-    and every back in 1..=length { notes[next - back].pitch == context[context.size - back] }
+pub spec fn leads_up_to(context: [Step], steps: [Step], next: Int, length: Int) -> Bool {
+  0 <= length
+    and max(length, 1) <= context.size
+    and max(length, 1) <= next < steps.size
+    and steps[next - 1].top() == context[context.size - 1].top()
+    and every back in 1..=length { steps[next - back].keys == context[context.size - back].keys }
 }
 
-pub spec fn is_match(phrases: [Phrase], context: [Pitch], found: Match) -> Bool {
-  0 <= found.phrase < phrases.size
-    and leads_up_to(context, phrases[found.phrase].notes, found.next, found.length)
+pub spec fn is_match(scores: [Score], context: [Step], found: Match) -> Bool {
+  0 <= found.phrase < scores.size
+    and leads_up_to(context, scores[found.phrase].steps, found.next, found.length)
 }
 
-pub spec fn is_longest_match(phrases: [Phrase], context: [Pitch], found: Match) -> Bool {
-  is_match(phrases, context, found) and every other: Match {
-    not is_match(phrases, context, other) or other.length <= found.length
+pub spec fn is_longest_match(scores: [Score], context: [Step], found: Match) -> Bool {
+  is_match(scores, context, found) and every other: Match {
+    not is_match(scores, context, other) or other.length <= found.length
   }
 }
 
-// How many of the notes before `next` are the same as those that end the context.
-fn shared_length(context: [Pitch], notes: [Note], next: Int) -> Int {
-  require 0 <= next < notes.size
-  claim result >= 0
+// How many of the steps before `next` are the same as those that end the context. It's none if not
+// even the top note is.
+fn shared_length(context: [Step], steps: [Step], next: Int) -> Int? {
+  require 0 <= next < steps.size
+  claim if result is some(shared) { shared >= 0 }
   claim every length: Int {
-    leads_up_to(context, notes, next, length) == (1 <= length <= result)
+    leads_up_to(context, steps, next, length) == (result is some(shared) and 0 <= length <= shared)
   }
 
+  most = min(next, context.size)
+  if most == 0 or steps[next - 1].top() != context[context.size - 1].top() { return none }
   var length = 0
-  while length < min(next, context.size)
-      and notes[next - length - 1].pitch == context[context.size - length - 1] {
+  while length < most and steps[next - length - 1].keys == context[context.size - length - 1].keys {
     length += 1
   }
 
@@ -51,47 +67,47 @@ pub spec fn is_in_order(matches: [Match]) -> Bool {
   }
 }
 
-// What the search knows when it has got as far as this phrase and note.
+// What the search knows when it has got as far as this phrase and step.
 spec fn is_best_so_far(
-  phrases: [Phrase],
-  context: [Pitch],
+  scores: [Score],
+  context: [Step],
   best: [Match],
   longest: Int,
   phrase: Int,
   next: Int,
 ) -> Bool {
-  longest >= 1
-    and (longest == 1 or best.size > 0)
+  longest >= 0
+    and (longest == 0 or best.size > 0)
     and every found in best {
-      is_match(phrases, context, found)
+      is_match(scores, context, found)
         and found.length == longest
         and comes_before(found, phrase, next)
     }
     and is_in_order(best)
     and every other: Match {
-      if is_match(phrases, context, other) and comes_before(other, phrase, next) {
+      if is_match(scores, context, other) and comes_before(other, phrase, next) {
         other.length < longest or best.has(other)
       }
     }
 }
 
 // Every place that matches as much of the context as any does, in the order they were played.
-pub fn longest_matches(phrases: [Phrase], context: [Pitch]) -> List<Match> {
-  claim every found in result { is_longest_match(phrases, context, found) }
+pub fn longest_matches(scores: [Score], context: [Step]) -> List<Match> {
+  claim every found in result { is_longest_match(scores, context, found) }
   claim every found: Match {
-    if is_longest_match(phrases, context, found) { result.has(found) }
+    if is_longest_match(scores, context, found) { result.has(found) }
   }
 
   claim is_in_order(result)
-  claim result.is_empty() == every other: Match { not is_match(phrases, context, other) }
+  claim result.is_empty() == every other: Match { not is_match(scores, context, other) }
 
-  var best = List<Match>(), longest = 1
-  for phrase in 0..phrases.size {
-    notes = phrases[phrase].notes
-    for next in 0..notes.size {
-      invariant is_best_so_far(phrases, context, best, longest, phrase, next)
+  var best = List<Match>(), longest = 0
+  for phrase in 0..scores.size {
+    steps = scores[phrase].steps
+    for next in 0..steps.size {
+      invariant is_best_so_far(scores, context, best, longest, phrase, next)
 
-      length = shared_length(context, notes, next)
+      length = shared_length(context, steps, next) else continue
       if length > longest {
         best.clear()
         longest = length
@@ -104,22 +120,11 @@ pub fn longest_matches(phrases: [Phrase], context: [Pitch]) -> List<Match> {
   best
 }
 
-// Whether any kept phrase goes on from this pitch.
-pub fn can_continue_from(phrases: [Phrase], pitch: Pitch) -> Bool {
-  claim result == any phrase in phrases {
-    any next in 1..phrase.notes.size { phrase.notes[next - 1].pitch == pitch }
+// Whether any kept phrase goes on from a step with this top note.
+pub fn can_continue_from(scores: [Score], pitch: Pitch) -> Bool {
+  claim result == any score in scores {
+    any next in 1..score.steps.size { score.steps[next - 1].top() == pitch }
   }
 
-  not longest_matches(phrases, [pitch]).is_empty()
-}
-
-pub proof fn matching_ignores_numbers(these: [Phrase], those: [Phrase], context: [Pitch]) {
-  require sound_alike(these, those)
-  claim longest_matches(these, context) == longest_matches(those, context)
-
-  same_members_sorted(
-    longest_matches(these, context),
-    longest_matches(those, context),
-    (a, b) => comes_before(a, b.phrase, b.next),
-  )
+  not longest_matches(scores, [Step { start: 0, keys: [pitch] }]).is_empty()
 }

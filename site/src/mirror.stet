@@ -47,13 +47,11 @@ fn prepare(call: [Note], number: Int?, pause: Int) -> Exchange {
   // The composer gets every kept phrase with its star, all of the call, and her setting. Its seed
   // is drawn afresh, so that no trace of an erased phrase can get in that way.
   claim any Random.below(_) returned seed {
-    result.reply
-      == reply.compose(library.phrases, call.map(note => note.pitch), settings.reach, seed)
+    result.reply == reply.compose(library.phrases, call, settings.reach, seed)
   }
 
   interrupt()
-  pitches = call.map(note => note.pitch)
-  composed = reply.compose(library.phrases, pitches, settings.reach, Random.below(1_000_000_000))
+  composed = reply.compose(library.phrases, call, settings.reach, Random.below(1_000_000_000))
   Exchange(call, number, composed, pause)
 }
 

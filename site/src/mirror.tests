@@ -61,13 +61,7 @@ fn timed_reply(phrases: [List<(Pitch, Millis, Millis)>]) -> Text {
   play(tab, "D")
   tab.set_frame_rate(100)
   for _ in 0..220 { wait(10ms) }
-  heard = Speaker.mirrored
-  heard
-    .map(it => {
-      start = (it.start - heard[0].start).ms()
-      "{it.name} {start}-{start + it.hold}"
-    })
-    .join(", ")
+  Speaker.timed_reply()
 }
 
 test "a whole chord is let go at a splice" {
@@ -77,11 +71,9 @@ test "a whole chord is let go at a splice" {
   ]) == "C4 0-320, E4 10-320, G4 20-320, A4 320-520, B4 620-820"
 }
 
-test "a held bass note is let go at a splice, unless the new passage joins a chord" {
-  (gap, reply) = each(
-    (300, "C4 0-600, E4 300-500, F4 600-1100, A4 610-1110"),
-    (60, "C4 0-3000, E4 300-500, F4 360-860, A4 370-870"),
-  )
+test "a held bass note is let go at a splice, and no splice leads into the middle of a chord" {
+  (gap, reply) =
+    each((300, "C4 0-600, E4 300-500, F4 600-1100, A4 610-1110"), (60, "C4 0-3000, E4 300-500"))
 
   expect timed_reply([
     [(62, 300, 200), (60, 300, 3000), (64, 300, 200)],

@@ -10,7 +10,8 @@ pub fn play(tab: BrowserTab, letters: Str) { play_notes(tab, tune(letters)) }
 
 // This returns as the last key comes up.
 pub fn play_notes(tab: BrowserTab, notes: [Note]) {
-  moves = timeline.cues(notes, 0).flat_map(cue => [(cue.start, true, cue.pitch), (cue.end, false, cue.pitch)])
+  moves = timeline.cues(notes, 0)
+    .flat_map(cue => [(cue.start, true, cue.pitch), (cue.end, false, cue.pitch)])
   var now = 0
   for (time, is_down, pitch) in moves.sorted() {
     if time > now { wait(Duration.from_ms(time - now)) }
