@@ -3,9 +3,6 @@ import ./notes { Note, Pitch }
 import ./reply { Borrowed, Reply }
 import ./timeline { Cue }
 
-// Notes that begin within this many milliseconds are heard as a chord.
-const chord_gap = 60
-
 // `call_number` is none if the call wasn't kept. `answer` has a cue for each note of the reply.
 pub type Exchange {
   pub readonly call: List<Cue>,
@@ -20,7 +17,7 @@ pub type Exchange {
   claim every cue in @answer { cue.end <= @end }
 
 // The cues have the reply's pitches, in its order and in her rhythm. Each is held as long as she
-// held it, or until the first later splice that lets notes go, whichever comes sooner.
+// held it, or until the next splice, whichever comes sooner.
 spec fn is_played_as(notes: [Borrowed], cues: [Cue], from: Int) -> Bool {
   cues.size == notes.size and every i, cue in cues {
     note = notes[i].note
@@ -28,16 +25,17 @@ spec fn is_played_as(notes: [Borrowed], cues: [Cue], from: Int) -> Bool {
       and cue.start == (if i == 0 { from } else { cues[i - 1].start + note.gap })
       and cue.start <= cue.end <= cue.start + note.hold
       and every later in i + 1..cues.size {
-        if lets_go(notes, later) { cue.end <= cues[later].start }
+        if is_splice(notes, later) { cue.end <= cues[later].start }
       }
-      and (cue.end == cue.start + note.hold
-        or any later in i + 1..cues.size { lets_go(notes, later) and cue.end == cues[later].start })
+      and (cue.end == cue.start + note.hold or any later in i + 1..cues.size {
+        is_splice(notes, later) and cue.end == cues[later].start
+      })
   }
 }
 
-// A passage begins with this note, more than 60 ms after the note before it.
-spec fn lets_go(notes: [Borrowed], i: Int) -> Bool {
-  0 < i < notes.size and notes[i].note.gap > 60 and not notes[i].runs_on_from(notes[i - 1])
+// A passage other than the first begins with this note.
+spec fn is_splice(notes: [Borrowed], i: Int) -> Bool {
+  0 < i < notes.size and not notes[i].runs_on_from(notes[i - 1])
 }
 
 pub fn Exchange.new(
@@ -54,20 +52,20 @@ pub fn Exchange.new(
 }
 
 // A held note would drone on under a passage that it never belonged to. So they're all let go at a
-// splice, unless the new passage comes soon enough to join a chord.
+// splice.
 fn answer_cues(notes: [Borrowed], from: Int) -> List<Cue> {
   claim is_played_as(notes, result, from)
 
   held = timeline.cues(notes.map(it => it.note), from)
   List.filled_by(held.size, i => {
-    splice = next_letting_go(notes, i) else return held[i]
+    splice = next_splice(notes, i) else return held[i]
     Cue { ..held[i], end: min(held[i].end, held[splice].start) }
   })
 }
 
-fn next_letting_go(notes: [Borrowed], after: Size) -> Int? {
+fn next_splice(notes: [Borrowed], after: Size) -> Int? {
   for i in after + 1..notes.size {
-    if notes[i].note.gap > chord_gap and not notes[i].runs_on_from(notes[i - 1]) { return i }
+    if not notes[i].runs_on_from(notes[i - 1]) { return i }
   }
 
   none

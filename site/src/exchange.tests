@@ -14,22 +14,18 @@ fn exchange_of(notes: List<Borrowed>) -> Exchange {
   )
 }
 
-test "a long note is let go at a splice, but not within a passage or a chord" {
+test "a long note is let go at a splice, but not within a passage" {
   exchange =
     exchange_of([borrowed(1, 1, 555), borrowed(1, 2, 200), borrowed(2, 3, 200), borrowed(1, 1, 10)])
   expect exchange.answer.map(cue => (cue.start, cue.end))
-    == [(1000, 1400), (1200, 1400), (1400, 2300), (1410, 2310)]
+    == [(1000, 1400), (1200, 1400), (1400, 1410), (1410, 2310)]
   expect exchange.end == 2310
 }
 
-test "a chord that's slightly rolled is still held across a splice" {
-  expect exchange_of([borrowed(1, 1, 0), borrowed(2, 3, 50)]).answer.map(cue => cue.end)
-    == [1900, 1950]
-}
-
-test "a passage that's a millisecond too late for a chord lets its notes go" {
-  exchange = exchange_of([borrowed(1, 1, 0), borrowed(1, 2, 300), borrowed(2, 1, 61)])
-  expect exchange.answer.map(cue => cue.end) == [1361, 1361, 2261]
+test "a splice lets go of every note, however soon it comes" {
+  gap = each(0, 50, 60, 61)
+  exchange = exchange_of([borrowed(1, 1, 0), borrowed(1, 2, 300), borrowed(2, 1, gap)])
+  expect exchange.answer.map(cue => cue.end - gap) == [1300, 1300, 2200]
 }
 
 test "a jump within one phrase is a splice too" {

@@ -81,6 +81,13 @@ test "a held bass note is let go at a splice, and no splice leads into the middl
   ]) == reply
 }
 
+test "a splice into a slide lets go of the held notes, though it comes within 60 ms" {
+  expect timed_reply([
+    [(62, 300, 200), (60, 300, 3000), (64, 300, 200)],
+    [(64, 0, 40), (65, 40, 500)],
+  ]) == "C4 0-340, E4 300-340, F4 340-840"
+}
+
 test "with no match the mirror is silent, and dots show where it could go on from" {
   tab = open_tab("/")
   play(tab, "CDE")
