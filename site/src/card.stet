@@ -6,16 +6,20 @@ import ./notes { Phrase, pitch_name }
 import ./roll
 import ./session
 import ./stage
+import ./steps { steps_of }
 
-// Whether this is one of the notes by which the mirror recognized the call.
-fn is_matched(number: Int, note: Int) -> Bool {
-  opening = mirror.sounded.first() else return false
-  opening.source == number
-    and opening.found.next - opening.found.length <= note < opening.found.next
+// The match by which the mirror recognized the call, once its reply has begun.
+live opening = mirror.sounded.first()
+
+fn matched_places(phrase: Phrase) -> List<Int> {
+  first = @opening else return []
+  if first.source != phrase.number { return [] }
+  first.found.places_in(phrase.notes, steps_of(phrase.notes)[..first.found.next])
 }
 
 pub view Card(phrase: Phrase, on.play) {
   live dashes = roll.dashes(phrase.notes)
+  live matched = matched_places(phrase)
   live lent = mirror.sounded.filter(it => it.source == phrase.number).map(it => it.place)
   live is_lending = mirror.is_playing and mirror.sounded.last()?.source == phrase.number
   live names = phrase.notes.map(note => pitch_name(note.pitch)).join(" ")
@@ -64,7 +68,7 @@ pub view Card(phrase: Phrase, on.play) {
       aria-label={@names}
     >
       for i, dash in @dashes key i {
-        if is_matched(phrase.number, i) {
+        if @matched.has(i) {
           <line class="matched" x1={dash.left} x2={dash.right} y1={dash.y} y2={dash.y}/>
         }
         if @lent.has(i) {

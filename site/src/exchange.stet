@@ -1,12 +1,15 @@
 // A call and the mirror's reply to it, laid out on one timeline.
 import ./notes { Note, Pitch }
 import ./reply { Borrowed, Reply }
+import ./steps { steps_of }
 import ./timeline { Cue }
 
 // `call_number` is none if the call wasn't kept. `answer` has a cue for each note of the reply.
+// `matched` are the notes of the call that the reply's first step follows from.
 pub type Exchange {
   pub readonly call: List<Cue>,
   pub readonly call_number: Int?,
+  pub readonly matched: List<Cue>,
   pub readonly reply: Reply,
   pub readonly answer: List<Cue>,
   pub readonly answer_start: Int,
@@ -45,10 +48,13 @@ pub fn Exchange.new(
   pause: Int,
 ) -> Exchange {
   call = timeline.cues(call_notes, 0)
+  call_steps = steps_of(call_notes)
+  places = reply.choices.first()?.found.places_in(call_notes, call_steps) else []
+  matched = places.map(place => call[place])
   answer_start = timeline.end_of(call) + pause
   answer = answer_cues(reply.notes, answer_start)
   end = max(answer_start, timeline.end_of(answer))
-  Exchange { call, call_number, reply, answer, answer_start, end }
+  Exchange { call, call_number, matched, reply, answer, answer_start, end }
 }
 
 // A held note would drone on under a passage that it never belonged to. So they're all let go at a

@@ -46,7 +46,7 @@ view Stroke(dash: Dash, ...line) {
 view Answer(exchange: Exchange) {
   if mirror.sounded.first() is some(opening) {
     <g style.--hue={stage.hue(opening.source)}>
-      for i, cue in exchange.call.last_items(opening.found.length) key i {
+      for i, cue in exchange.matched key i {
         <Stroke class="matched" dash={@scale.dash(cue, @time)}/>
       }
     </g>

@@ -1,6 +1,6 @@
 import test_tabs { BrowserTab, css, wait }
 import ./listener { Listener }
-import ./player { open_with, play, shelved }
+import ./player { open_with, play, saved_text, shelved }
 import ./speaker { Speaker }
 
 with test_tabs, Speaker = Listener {}
@@ -69,6 +69,64 @@ test "the matching passage is marked in the call and in its source" {
     == 2
   expect tab.attribute(css(".loom .matched:last-of-type"), "x1")
     == tab.attribute(css(".called:last-of-type"), "x1")
+}
+
+// Where each of a picture's lines with this class begins, in the order that they're drawn.
+fn points_of(tab: BrowserTab, picture: Str, class: Str) -> List<(Text?, Text?)> {
+  List
+    .filled_by(
+      tab.count(css("{picture} line")),
+      i => css("{picture} .{class}:nth-of-type({i + 1})"),
+    )
+    .filter(line => tab.count(line) == 1)
+    .map(line => (tab.attribute(line, "x1"), tab.attribute(line, "y1")))
+}
+
+// The places of a picture's notes that have a mark under them.
+fn marked_in(tab: BrowserTab, picture: Str, note_class: Str) -> List<Int> {
+  notes = points_of(tab, picture, note_class)
+  points_of(tab, picture, "matched").map(mark => notes.find(mark) else panic("it marks no note"))
+}
+
+test "a match is marked in whole steps, or else only at its top notes" {
+  (letters, in_call, on_card) = each(
+    ("BD[GEC]", "1 2 3 4", "1 2 3 4"),
+    ("B[ECG]", "1 2 3", "2 3 4"),
+    ("BD[GE]", "2", "3"),
+    ("G", "0", "3"),
+  )
+
+  tab = open_with(["FD[CGE]A"])
+  play(tab, letters)
+  wait(1300ms)
+  expect marked_in(tab, ".loom", "called").map(it => "{it}").join(" ") == in_call
+  expect marked_in(tab, "[aria-label='Phrase 1'] .roll", "dash").map(it => "{it}").join(" ")
+    == on_card
+}
+
+test "the marks go if another tab puts a shorter phrase under the same number" {
+  is_heard = each(true, false)
+  tab = open_with(["FGD[CGE]A"])
+  play(tab, "[CEG]")
+  wait(1300ms)
+  tab.store(:unsent, "phrases", saved_text(["CD"]), is_heard: is_heard)
+  tab.click("Favor phrase 1")
+  expect tab.count(css(".dash")) == 2 and tab.count(css(".matched")) == 0
+}
+
+// The chord's notes begin 620, 630 and 640 ms into the phrase's 840.
+test "each note of a chord has its own thread, to its own note on the card" {
+  tab = open_with(["D[CEG][AFc]"])
+  tab.set_frame_rate(10)
+  play(tab, "G")
+  wait(2s)
+  expect tab.count(css(".loom .thread")) == 3
+  card = tab.bounding_box(css("[aria-label='Phrase 1'] .roll"))
+  for i, start in [620.0, 630.0, 640.0] {
+    (top, bottom) = thread_ends(tab, i + 1)
+    expect (top - (card.x + card.width * (0.13 + 0.74 * start / 840.0))).abs() < 0.5
+    expect (bottom - start_of(tab, ".loom svg", "g:nth-of-type({i + 2}) .borrowed")).abs() < 0.5
+  }
 }
 
 test "an old phrase comes back to a full shelf when it's borrowed from" {

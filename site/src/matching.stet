@@ -1,5 +1,5 @@
 // Finds where the kept phrases carry on from the steps that have just been heard.
-import ./notes { Phrase, Pitch }
+import ./notes { Note, Phrase, Pitch }
 import ./steps { Step, steps_of }
 
 // A phrase as the mirror hears it. Its number is left out, since that can show that an earlier
@@ -127,4 +127,12 @@ pub fn can_continue_from(scores: [Score], pitch: Pitch) -> Bool {
   }
 
   not longest_matches(scores, [Step { start: 0, keys: [pitch] }]).is_empty()
+}
+
+// The places of the notes that make up a match. `heard` are their steps, as far as the match's end.
+pub fn Match.places_in(self, notes: [Note], heard: [Step]) -> List<Int> {
+  last = heard[heard.size - 1]
+  start = heard[heard.size - max(@length, 1)].start
+  places = List.filled_by(last.end() - start, i => start + i)
+  if @is_by_top_note() { places.filter(place => notes[place].pitch == last.top()) } else { places }
 }
