@@ -1,7 +1,9 @@
 // Plays chords to the page, and reads back what it keeps, plays and shows.
 import test_tabs { BrowserTab, css, open_tab, wait }
 import ./listener { Listener }
-import ./player { notes_of, open_with, open_with_notes, open_with_text, play, play_notes, shelved }
+import ./player {
+  caption, notes_of, open_with, open_with_notes, open_with_text, play, play_notes, shelved,
+}
 import ./speaker { Speaker }
 import ./tunes { timed }
 
@@ -40,7 +42,19 @@ test "a chord is recognized in any order, and answered with whole chords" {
     == "A4 0-200, F4 10-210, C5 20-220, D5 320-520, B4 330-530, G4 340-540"
   expect tab.count(css(".loom .thread")) == 6 and tab.count(css(".shelf .thread")) == 6
   expect tab.count(css(".lent")) == 6 and tab.count(css(".lent ~ .dash:not(.lent)")) == 0
+  expect caption(tab)
+    == "The mirror borrowed from phrase 1. It stopped at G4–B4–D5, since it knows nothing that follows."
   expect shelved(tab) == "1"
+}
+
+test "the turn is hers when another chord would take the reply past 48 notes" {
+  (times, answered) = each((1, 3), (10, 9))
+  tab = open_with(["[CDEGA][CDEGA]"])
+  tab.set_frame_rate(4)
+  play(tab, "[CDEGA]".repeat(times))
+  wait(6s)
+  expect Speaker.reply() == "C4 D4 E4 G4 A4 ".repeat(answered).trim()
+  expect caption(tab).ends_with(". Your turn.")
 }
 
 test "only the top note of a step that goes on has a dot" {

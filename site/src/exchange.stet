@@ -1,13 +1,14 @@
 // A call and the mirror's reply to it, laid out on one timeline.
 import ./notes { Note, Pitch }
 import ./reply { Borrowed, Reply }
-import ./steps { steps_of }
+import ./steps { Step, steps_of }
 import ./timeline { Cue }
 
 // `call_number` is none if the call wasn't kept. `answer` has a cue for each note of the reply.
 // `matched` are the notes of the call that the reply's first step follows from.
 pub type Exchange {
   pub readonly call: List<Cue>,
+  pub readonly call_steps: List<Step>,
   pub readonly call_number: Int?,
   pub readonly matched: List<Cue>,
   pub readonly reply: Reply,
@@ -54,7 +55,7 @@ pub fn Exchange.new(
   answer_start = timeline.end_of(call) + pause
   answer = answer_cues(reply.notes, answer_start)
   end = max(answer_start, timeline.end_of(answer))
-  Exchange { call, call_number, matched, reply, answer, answer_start, end }
+  Exchange { call, call_steps, call_number, matched, reply, answer, answer_start, end }
 }
 
 // A held note would drone on under a passage that it never belonged to. So they're all let go at a
@@ -80,6 +81,17 @@ fn next_splice(notes: [Borrowed], after: Size) -> Int? {
 // The notes of the reply that have begun by this time.
 pub fn Exchange.sounded(self, time: Int) -> List<Borrowed> {
   @reply.notes.first_items(@answer.count(cue => cue.start <= time)).list()
+}
+
+// The steps of the call, and those that begin among this many notes of the reply.
+pub fn Exchange.steps_heard(self, note_count: Size) -> List<Step> {
+  var heard = @call_steps, played = 0
+  for choice in @reply.choices {
+    if played < note_count { heard.push(choice.step) }
+    played += choice.step.keys.size
+  }
+
+  heard
 }
 
 // Every pitch that has begun by this time, in the call or the reply.
