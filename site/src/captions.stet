@@ -4,6 +4,9 @@ import ./notes { pitch_name }
 import ./reply { Borrowed }
 import ./steps { Step }
 
+// More numbers than this would take up too many lines on a phone.
+const most_sources_listed = 6
+
 pub fn while_playing(exchange: Exchange, time: Int) -> Text {
   sounded = exchange.sounded(time)
   start = passage_starts(sounded).last() else return "The mirror is listening…"
@@ -75,6 +78,7 @@ fn why_silent(exchange: Exchange) -> Text {
 fn sources(notes: [Borrowed]) -> Text {
   var numbers = notes.map(it => it.source).sorted()
   numbers.dedup()
+  if numbers.size > most_sources_listed { return "{numbers.size} phrases" }
   var names = numbers.map(number => "{number}")
   last = names.pop() else ""
   if names.is_empty() { "phrase {last}" } else { "phrases {names.join(", ")} and {last}" }

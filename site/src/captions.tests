@@ -62,3 +62,15 @@ test "a chord that nothing follows is named from its lowest key up" {
   expect closing(["[CEG]A"], "[EC]").starts_with("The mirror doesn't know what follows C4–E4 yet.")
   expect closing(["C[dBG]"], "C").contains("It stopped at G4–B4–D5, since")
 }
+
+test "more than six sources are only counted" {
+  scale = ["CD", "DE", "EF", "FG", "GA", "AB", "Bc", "cd", "de", "ef"]
+  (call, credit) =
+    each(("C", "10 phrases"), ("F", "7 phrases"), ("G", "phrases 5, 6, 7, 8, 9 and 10"))
+  expect closing(scale, call).starts_with("The mirror borrowed from {credit}. It stopped at F5")
+}
+
+test "a source counts once, however often it's borrowed from" {
+  expect closing(["CD", "DE", "EF", "FG", "GA", "AB", "BC"], "C")
+    == "The mirror borrowed from 7 phrases. Your turn."
+}
