@@ -60,6 +60,6 @@ pub view ReachChoice() {
         </button>
       }
     </div>
-    <small>{reach_hint(@reach)}</small>
+    <small>"{reach_hint(@reach)} A chord counts as one."</small>
   </div>
 }

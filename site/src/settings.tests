@@ -1,4 +1,4 @@
-import test_tabs { role, wait }
+import test_tabs { css, role, wait }
 import ./listener { Listener }
 import ./player { caption, open_with, play, shelved }
 import ./speaker { Speaker }
@@ -44,4 +44,13 @@ test "the mirror keeps as many notes in mind as its button says, even after a re
   play(tab, "C")
   wait(3100ms)
   expect caption(tab) == "It splices into phrase 2, after {count} shared notes."
+}
+
+test "the hint and the help say how chords count" {
+  tab = open_with([])
+  tab.click(role(:button, each("2", "3", "5", "All")))
+  expect tab.texts(css(".choice small"))[1].ends_with(". A chord counts as one.")
+  tab.click("How it works")
+  expect tab.has_text(role(:dialog), "A chord counts as one.")
+    and tab.has_text(role(:dialog), "top note")
 }

@@ -32,11 +32,15 @@ pub view Help(on.close) {
     <dl>
       <dt>"Play, and pause."</dt>
       <dd>
-        "What you played is kept as a phrase, in this browser only. A single note gets an answer, but isn't kept."
+        "What you played is kept as a phrase, in this browser only. A lone note or chord gets an answer, but isn't kept."
+      </dd>
+      <dt>"A chord counts as one."</dt>
+      <dd>
+        "A phrase is a series of steps, each a note or a chord. Keys make a chord if they land within 60 ms and are held together, in any order. The mirror borrows chords whole."
       </dd>
       <dt>"The mirror carries on."</dt>
       <dd>
-        "It finds the longest ending of your phrase that it has heard you go on from, and plays what came next. It does the same for each note after that, going by the notes that it keeps in mind. If nothing matches, it stops. A dot on a key means that it knows a way on from there."
+        "It finds the longest ending of your phrase that it has heard you go on from, and plays what came next. It does the same for each step after that, going by the steps that it keeps in mind. If not even the last step matches, it follows that step's top note, or else stops. A dot on a key means that playing it alone gets a reply."
       </dd>
       <dt>"Follow the threads."</dt>
       <dd>
