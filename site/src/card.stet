@@ -17,7 +17,7 @@ fn matched_places(phrase: Phrase) -> List<Int> {
   first.found.places_in(phrase.notes, steps_of(phrase.notes)[..first.found.next])
 }
 
-pub view Card(phrase: Phrase, on.play) {
+pub view Card(phrase: Phrase, is_shelved: Bool = false, on.play) {
   live dashes = roll.dashes(phrase.notes)
   live matched = matched_places(phrase)
   live lent = mirror.sounded.filter(it => it.source == phrase.number).map(it => it.place)
@@ -72,7 +72,12 @@ pub view Card(phrase: Phrase, on.play) {
           <line class="matched" x1={dash.left} x2={dash.right} y1={dash.y} y2={dash.y}/>
         }
         if @lent.has(i) {
-          <line class="thread" x1={dash.left} x2={dash.left} y1={dash.y} y2="100"/>
+          way_out = if is_shelved {
+            stage.shelf.way_out(phrase.number, dash.left)
+          } else {
+            dash.left
+          }
+          <line class="thread" x1={dash.left} x2={way_out} y1={dash.y} y2="100"/>
         }
         <line
           class="dash"

@@ -63,7 +63,7 @@ view Thread(cue: Cue, source: Int, source_note: Int) {
 
   <g style.--hue={stage.hue(source)} class.sounding={mirror.is_playing and @time < cue.end}>
     if @source_x is some(x) and @dash.right >= 0.0 {
-      <path class="thread" d={ribbon.thread(x, @dash, stage.has_markers)}/>
+      <path class="thread" d={ribbon.thread(x, @dash, stage.has_markers, stage.is_short)}/>
     }
     <Stroke class="borrowed" dash={@dash}/>
   </g>

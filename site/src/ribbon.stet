@@ -8,8 +8,10 @@ const side_margin = 4.0
 const top = 36.0
 const bottom = 86.0
 
-// While the shelf has markers, threads hang straight for this far, to get clear of them.
-const drop = 18.0
+// While the shelf has markers, threads hang straight for this far, to get clear of them. In a
+// short window, the markers take up more of the loom.
+const usual_drop = 18.0
+const short_window_drop = 34.0
 
 // Room is left for this many milliseconds that are still to come.
 const headroom = 600
@@ -46,9 +48,10 @@ pub fn Ribbon.dash(self, cue: Cue, time: Int) -> Dash {
 
 // A curve that hangs from the shelf at `x`, and ends where the note begins, or at the left edge if
 // that has scrolled out of view.
-pub fn thread(x: F64, note: Dash, has_markers: Bool) -> Text {
+pub fn thread(x: F64, note: Dash, has_markers: Bool, is_short: Bool) -> Text {
   (from, to, y) = (x.to_fixed(2), max(note.left, 0.0).to_fixed(2), note.y.to_fixed(2))
   if has_markers {
+    drop = if is_short { short_window_drop } else { usual_drop }
     return "M {from} 0 V {drop} C {from} {top} {to} {drop + 4.0} {to} {y}"
   }
 

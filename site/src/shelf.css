@@ -9,7 +9,7 @@
 /* The cards' frames make way, so that a marker doesn't look like part of the one above it. */
 .marked { --frame-lift: 3px }
 
-/* The markers hang over the top of the loom, so they move nothing. `drop` in ribbon.stet takes the
+/* The markers hang over the top of the loom, so they move nothing. `thread` in ribbon.stet takes the
    threads past them. */
 .markers { position: absolute; inset: 100% 0 auto; display: flex }
 
@@ -20,8 +20,8 @@
   min-height: 0;
   padding: 0;
   border: 0;
-  border-inline: 1px solid transparent;
-  border-radius: 6px;
+  border-inline: var(--margin) solid transparent;
+  border-radius: calc(5px + var(--margin)) / 6px;
   background: oklch(0.8 0.13 var(--hue)) padding-box;
   color: var(--night);
   font-size: 11px;
@@ -33,7 +33,7 @@
 
 .marker:hover { background-color: oklch(0.9 0.1 var(--hue)) }
 
-/* A card's thread is drawn over any marker that it passes, but not over its number. */
+/* A marker's own threads are drawn over it, but not over its number. */
 .marker span { position: relative; z-index: 1 }
 
 @media (max-height: 500px) {

@@ -9,7 +9,7 @@ import ./welcome
 pub view Shelf() {
   <section class="shelf" class.marked={stage.has_markers} aria-label="Your phrases" tabindex="-1">
     for phrase in stage.shelf.phrases {
-      <div style.width="{stage.shelf.slot}%"><Card phrase={phrase}/></div>
+      <div style.width="{stage.shelf.slot}%"><Card phrase={phrase} is_shelved={true}/></div>
     }
     if stage.has_markers {
       <div class="markers">
@@ -28,6 +28,7 @@ view MarkerButton(marker: Marker) {
     aria-label="Show phrase {marker.number}"
     data-tip="Show phrase {marker.number}"
     style.width="{stage.shelf.marker_slot}%"
+    style.--margin="{stage.shelf.margin_pixels}px"
     style.--hue={stage.hue(marker.number)}
     on.click={
       mirror.pick(marker.number)

@@ -11,6 +11,10 @@ const marker_padding = 26
 // It leaves out its number if it would have less to spare than this.
 const least_marker_padding = 4
 
+// This much is left clear on each side of a marker, for threads to pass. A crowded row has less.
+const marker_margin = 5
+const least_marker_margin = least_marker_padding / 2
+
 pub data Marker { key number: Int, shows_number: Bool }
 
 // Each card is `slot` wide, and the first is at `left`, which centers the row. The markers are in a
@@ -21,6 +25,7 @@ pub data Shelving {
   left: F64,
   markers: List<Marker>,
   marker_slot: F64,
+  margin_pixels: Int,
 }
 
 // If the phrases don't all fit, those numbered in `wanted` get the first places, and the newest get
@@ -43,6 +48,10 @@ pub fn arrange(phrases: [Phrase], wanted: [Int], sources: [Int], shelf_width: In
   slot = 100.0 / F64(max(shown.size, (shelf_width / widest_card).clamp(3, 7)))
   marked = Set.of(sources).keys().filter(source => not shown.any(it => it.number == source))
   pixels = marker_pixels(marked, shelf_width)
+  is_roomy = marked.all(number => {
+    F64(roll.number_pixels(number) + least_marker_padding + 2 * marker_margin) <= pixels
+  })
+
   Shelving {
     phrases: shown,
     slot,
@@ -52,6 +61,7 @@ pub fn arrange(phrases: [Phrase], wanted: [Int], sources: [Int], shelf_width: In
       shows_number: F64(roll.number_pixels(number) + least_marker_padding) <= pixels,
     }),
     marker_slot: 100.0 * pixels / F64(shelf_width),
+    margin_pixels: if is_roomy { marker_margin } else { least_marker_margin },
   }
 }
 
@@ -60,7 +70,7 @@ fn marker_pixels(numbers: [Int], shelf_width: Int) -> F64 {
   min(F64(longest + marker_padding), F64(shelf_width) / F64(numbers.size))
 }
 
-// Where a thread from a note of a phrase ends: at that note on its card, or else at its marker.
+// Where the thread of a note of a phrase leaves the shelf: at its card's edge, or else its marker.
 pub fn Shelving.x_of(self, number: Int, note: Int) -> F64? {
   if @markers.find_where(marker => marker.number == number) is some(place) {
     return @marker_slot * (F64(place) + 0.5)
@@ -68,5 +78,21 @@ pub fn Shelving.x_of(self, number: Int, note: Int) -> F64? {
 
   place = try @phrases.find_where(phrase => phrase.number == number)
   dash = try roll.dashes(@phrases[place].notes).get(note)
-  @left + @slot * (F64(place) + dash.left / 100.0)
+  @card_left(place) + @slot * @way_out(number, dash.left) / 100.0
 }
+
+// Where a thread leaves a phrase's card, if its note is at `x`. Both are percentages of the card.
+// Over a marker it would seem to end there, so it makes for the nearest gap that's under the card.
+pub fn Shelving.way_out(self, number: Int, x: F64) -> F64 {
+  place = @phrases.find_where(phrase => phrase.number == number) else return x
+  row_start = -100.0 * @card_left(place) / @slot
+  width = 100.0 * @marker_slot / @slot
+  if @markers.is_empty() or x >= row_start + width * F64(@markers.size) { return x }
+  before = row_start + width * ((x - row_start) / width).floor()
+  after = before + width
+  if before <= 0.0 and after < 100.0 { return after }
+  if before > 0.0 and after >= 100.0 { return before }
+  if x - before < after - x { before } else { after }
+}
+
+fn Shelving.card_left(self, place: Int) -> F64 { @left + @slot * F64(place) }

@@ -32,3 +32,18 @@ test "a marker leaves out its number only when that won't fit" {
   expect shelving.markers.size == count
     and shelving.markers.count(it => it.shows_number) == numbered
 }
+
+// The cards are 100 pixels wide, so the gaps are at 33, 66, 99 and 132, where the markers end.
+test "a thread leaves its card by the nearest gap that's under it" {
+  shelving = arrange(phrases_of(List.filled(8, "CD")), [], [1, 2, 3, 4], 400)
+  (number, x, way_out) = each(
+    (5, 45.0, 33.0),
+    (5, 55.0, 66.0),
+    (5, 13.0, 33.0),
+    (6, 13.0, 32.0),
+    (6, 40.0, 40.0),
+    (8, 13.0, 13.0),
+  )
+
+  expect shelving.way_out(number, x).round() == way_out
+}

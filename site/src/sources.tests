@@ -24,21 +24,43 @@ fn number_in(tab: BrowserTab, selector: Str, attribute: Str) -> F64 {
 fn expect_threads(tab: BrowserTab, sources: [Int]) {
   expect tab.count(css(".borrowed")) == sources.size
   loom = tab.bounding_box(css(".loom"))
+  painted = painted_markers(tab)
   for i, source in sources {
     group = ".loom g:nth-of-type({i + 2})"
     note = "{group} .borrowed"
     if number_in(tab, note, "x2") < 0.0 { continue }
     expect tab.count(css("{group} .thread")) == 1
     path = tab.attribute(css("{group} .thread"), "d") else panic("it has no path")
-    [top_x, top_y, .., x, y] = path.words().list().filter_map(word => word.to_float()) else {
-      panic("it has no ends")
-    }
+    numbers = path.words().list().filter_map(word => word.to_float())
+    [top_x, top_y, .., x, y] = numbers else { panic("it has no ends") }
 
     expect (x - max(number_in(tab, note, "x1"), 0.0)).abs() < 0.01
     expect (y - number_in(tab, note, "y1")).abs() < 0.01
     place = tab.bounding_box(place_of(source))
     expect place.x < loom.x + top_x * loom.width / 100.0 < place.x + place.width
     expect place.y - 0.1 < loom.y + top_y * loom.height / 100.0 < place.y + place.height + 0.1
+    expect_to_pass(numbers, loom, painted.filter(marker => not marker.overlaps(place)))
+  }
+}
+
+// The colored part of each marker.
+fn painted_markers(tab: BrowserTab) -> List<BoundingBox> {
+  if tab.count(css(".marker")) == 0 { return [] }
+  boxes = tab.bounding_boxes(css(".marker"))
+  style = tab.attribute(css(".marker:first-child"), "style") else panic("it has no style")
+  margin =
+    style.cut_text("--margin:").1?.cut('p').0.trim().to_float() else panic("it has no margin")
+  boxes.map(box => BoundingBox { ..box, x: box.x + margin, width: box.width - 2.0 * margin })
+}
+
+// The thread hangs clear of these markers, and the points that steer its curve are all below them.
+fn expect_to_pass(path: [F64], loom: BoundingBox, others: [BoundingBox]) {
+  for marker in others {
+    [top_x, _, turn_y, _, first_y, _, second_y, _, end_y] = path else panic("it doesn't hang")
+    x = loom.x + top_x * loom.width / 100.0
+    expect marker.width > 3.0 and (x < marker.x - 1.5 or x > marker.x + marker.width + 1.5)
+    highest = min(min(turn_y, first_y), min(second_y, end_y))
+    expect loom.y + highest * loom.height / 100.0 > marker.y + marker.height + 3.0
   }
 }
 
@@ -74,6 +96,28 @@ test "a reply from ten phrases has ten threads, and the keys stay where they wer
   expect "{markers(tab)} {shelved(tab)}" == "1 2 3 4 5 6 7 8 9 10"
   expect tab.texts(css(".source")).join(" ") == "1 2 3 4 5 6 7 8 9 10"
   expect_legible_labels(tab)
+}
+
+// Straight down, the thread of phrase 7 would run through the second marker.
+test "a card's thread slants to a gap between the markers, and goes on from there unbroken" {
+  set_time_limit(120s)
+  tab = open_with(steps)
+  tab.set_frame_rate(4)
+  tab.resize(390, 760)
+  play(tab, "C")
+  wait(6s)
+  roll = ".shelf [aria-label='Phrase 7'] .roll"
+  card = tab.bounding_box(css(roll))
+  gap = tab.bounding_box("Show phrase 3").x
+  expect number_in(tab, "{roll} .thread", "x1") == number_in(tab, "{roll} .lent", "x1")
+  expect (card.x + number_in(tab, "{roll} .thread", "x2") * card.width / 100.0 - gap).abs() < 0.5
+  path = tab.attribute(css(".loom g:nth-of-type(8) .thread"), "d") else panic("it has no path")
+  expect path.starts_with("M {(gap / 3.9).to_fixed(1)}")
+
+  // The full list has no markers to avoid.
+  tab.click("10 phrases")
+  listed = ".cards [aria-label='Phrase 7'] .thread"
+  expect number_in(tab, listed, "x1") == number_in(tab, listed, "x2")
 }
 
 fn markers(tab: BrowserTab) -> Text { tab.texts(css(".marker")).join(" ") }

@@ -7,7 +7,13 @@ import ./shelving
 // This is the page's max-width in style.css.
 const widest = 1400
 
+// The style sheets squeeze the loom in a window that's no taller than this.
+const short_window = 500
+
 pub var width = measure()
+var height = Window.size().1
+
+pub live is_short = @height <= short_window
 
 pub live shelf = shelving.arrange(library.phrases, @wanted, @sources, @width)
 pub live has_markers = not @shelf.markers.is_empty()
@@ -26,5 +32,6 @@ task follow_window {
   loop {
     await Window.wait_for(["resize"])
     @width = measure()
+    @height = Window.size().1
   }
 }
