@@ -126,7 +126,7 @@ pub fn can_continue_from(scores: [Score], pitch: Pitch) -> Bool {
     any next in 1..score.steps.size { score.steps[next - 1].top() == pitch }
   }
 
-  not longest_matches(scores, [Step { start: 0, keys: [pitch] }]).is_empty()
+  not longest_matches(scores, [Step.single(pitch)]).is_empty()
 }
 
 // The places of the notes that make up a match. `heard` are their steps, as far as the match's end.

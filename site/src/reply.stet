@@ -2,7 +2,9 @@
 // isn't among them can't sway it.
 import json { Json }
 import random
-import ./matching { Match, Score, is_longest_match, is_match, longest_matches, scores_of }
+import ./matching {
+  Match, Score, can_continue_from, is_longest_match, is_match, longest_matches, scores_of,
+}
 import ./notes { Note, Phrase, Pitch, sound_alike }
 import ./steps { Step, is_whole_step, steps_of }
 
@@ -79,6 +81,13 @@ spec fn has_pair(scores: [Score], first: Pitch, second: Pitch) -> Bool {
   }
 }
 
+// Where each note comes from, and where those of a whole step would.
+spec fn origins_of(notes: [Borrowed]) -> [(Match, Int)] { notes.map(it => (it.found, it.place)) }
+
+spec fn origins_in(choice: Choice) -> [(Match, Int)] {
+  range_list(choice.step.start, choice.step.end()).map(place => (choice.found, place))
+}
+
 spec fn step_before(call: [Step], choices: [Choice], at: Int) -> Step {
   if at == 0 { call[call.size - 1] } else { choices[at - 1].step }
 }
@@ -93,10 +102,7 @@ pub fn compose(phrases: [Phrase], call: [Note], reach: Reach, seed: Int) -> Repl
     is_whole_step(phrases[choice.found.phrase].notes, choice.step)
   }
 
-  claim result.notes.map(it => it.note) == result.choices.flat_map(choice => {
-    phrases[choice.found.phrase].notes[choice.step.start..choice.step.end()]
-  })
-
+  claim origins_of(result.notes) == result.choices.flat_map(origins_in)
   claim every borrowed in result.notes { is_true_to_source(phrases, borrowed) }
   claim if result.ending == :rested { result.notes.size >= shortest_turn }
   claim result.notes.size <= longest_turn
@@ -108,12 +114,23 @@ pub fn compose(phrases: [Phrase], call: [Note], reach: Reach, seed: Int) -> Repl
 }
 
 fn borrow_notes(phrases: [Phrase], choices: [Choice]) -> List<Borrowed> {
+  claim origins_of(result) == choices.flat_map(origins_in)
+  claim result.size == note_count(choices)
+  claim every borrowed in result { is_true_to_source(phrases, borrowed) }
+
   var notes = List<Borrowed>()
-  for Choice { step, found } in choices {
-    phrase = phrases[found.phrase]
-    for place in step.start..step.end() {
-      notes.push(Borrowed { note: phrase.notes[place], source: phrase.number, place, found })
-    }
+  for done, choice in choices {
+    invariant origins_of(notes) == choices[..done].flat_map(origins_in)
+    invariant notes.size == note_count(choices[..done])
+
+    phrase = phrases[choice.found.phrase]
+    lent = List.filled_by(choice.step.keys.size, i => {
+      place = choice.step.start + i
+      Borrowed { note: phrase.notes[place], source: phrase.number, place, found: choice.found }
+    })
+
+    prove origins_of(lent) == origins_in(choice)
+    notes.append(lent)
   }
 
   notes
@@ -162,6 +179,8 @@ fn choose_steps(
       follows_on(scores, context_of(call, choices[..at], reach), earlier)
     }
 
+    invariant played == note_count(choices) and played <= longest_turn
+
     context = context_after(call, choices, reach)
     choice = draw(scores, context, choices.last()?.found, edit rng) else return (choices, :stuck)
     if played + choice.step.keys.size > longest_turn { break }
@@ -202,6 +221,10 @@ fn draw(scores: [Score], context: [Step], previous: Match?, edit rng: random.Rng
     none => every found: Match { not is_match(scores, context, found) }
   }
 
+  claim if result is some(choice) and choice.found.is_by_top_note() {
+    not goes_on_from(scores, context[context.size - 1])
+  }
+
   matches = longest_matches(scores, context)
   if matches.is_empty() { return none }
   weights = matches.map(it => if scores[it.phrase].is_favored { F64(favor_weight) } else { 1.0 })
@@ -211,6 +234,7 @@ fn draw(scores: [Score], context: [Step], previous: Match?, edit rng: random.Rng
   keys = step_at(scores, drawn).keys
   found =
     matches.first_where(it => runs_on(previous, it) and step_at(scores, it).keys == keys) else drawn
+  proof whole_steps_come_first(scores, context, found)
   Choice { step: step_at(scores, found), found }
 }
 

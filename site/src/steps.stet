@@ -8,7 +8,11 @@ const chord_spread = 60
 pub type Keys = List<Pitch> where it.size >= 1
 
 // `start` is the place of its first note among those of its phrase. It has one note for each key.
-pub data Step { start: Size, keys: Keys }
+pub type Step { pub readonly start: Size, pub readonly keys: Keys }
+  // No key is in it twice, so the reply always has room for its first steps.
+  claim @keys.size <= 18
+
+pub fn Step.single(pitch: Pitch) -> Step { Step { start: 0, keys: [pitch] } }
 
 pub fn Step.end(self) -> Int { @start + @keys.size }
 
@@ -64,6 +68,7 @@ fn step_at(notes: [Note], start: Size) -> Step {
 
   var end = start + 1
   while end < notes.size and joins(notes, start, end) { end += 1 }
+  proof pigeonhole_in_range(notes[start..end], note => note.pitch, 60, 78)
   Step { start, keys: notes[start..end].map(note => note.pitch).sorted() }
 }
 
