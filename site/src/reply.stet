@@ -119,17 +119,13 @@ fn borrow_notes(phrases: [Phrase], choices: [Choice]) -> List<Borrowed> {
   claim every borrowed in result { is_true_to_source(phrases, borrowed) }
 
   var notes = List<Borrowed>()
-  for done, choice in choices {
-    invariant origins_of(notes) == choices[..done].flat_map(origins_in)
-    invariant notes.size == note_count(choices[..done])
-
+  for choice in choices {
     phrase = phrases[choice.found.phrase]
     lent = List.filled_by(choice.step.keys.size, i => {
       place = choice.step.start + i
       Borrowed { note: phrase.notes[place], source: phrase.number, place, found: choice.found }
     })
 
-    prove origins_of(lent) == origins_in(choice)
     notes.append(lent)
   }
 

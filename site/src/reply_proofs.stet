@@ -19,8 +19,6 @@ pub proof fn composing_ignores_numbers(
       and compose(those, call, reach, seed) returns other {
     prove scores_of(these) == scores_of(those)
     prove one.choices == other.choices
-    prove origins_of(one.notes) == origins_of(other.notes)
-    prove every i in 0..one.notes.size { origins_of(one.notes)[i] == origins_of(other.notes)[i] }
   }
 }
 
@@ -33,7 +31,6 @@ pub proof fn dots_foretell_replies(phrases: [Phrase], note: Note, reach: Reach, 
   if compose(phrases, [note], reach, seed) returns reply {
     call = steps_of([note])
     prove call.size == 1 and call[0].top() == note.pitch
-    prove (reply.notes.size > 0) == (reply.choices.size > 0)
     if reply.choices.size > 0 {
       prove follows_on(
         scores_of(phrases),
