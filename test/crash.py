@@ -34,7 +34,6 @@ def wait_for(studio, script, seconds=20):
 def play(studio, letters):
     for letter in letters:
         studio.move_key("down", f"Key{letter}")
-    for letter in letters:
         studio.move_key("up", f"Key{letter}")
 
 
