@@ -7,6 +7,10 @@ import ./steps { Step, steps_of }
 pub data Score { steps: List<Step>, is_favored: Bool }
 
 pub fn scores_of(phrases: [Phrase]) -> List<Score> {
+  claim result.size == phrases.size and every i, score in result {
+    score.steps == steps_of(phrases[i].notes) and score.is_favored == phrases[i].is_favored
+  }
+
   phrases.map(phrase => Score { steps: steps_of(phrase.notes), is_favored: phrase.is_favored })
 }
 

@@ -44,6 +44,9 @@ pub spec fn is_whole_step(notes: [Note], step: Step) -> Bool {
 
 pub fn steps_of(notes: [Note]) -> List<Step> {
   claim every step in result { is_whole_step(notes, step) }
+  claim every step in result {
+    step.keys.has(step.top()) and step.keys.all(it => it <= step.top())
+  }
 
   // No note is lost, and none is in two steps.
   claim every i, step in result {
