@@ -99,6 +99,9 @@ pub fn Exchange.pitches_by(self, time: Int) -> List<Pitch> {
   (@call + @answer).filter(cue => cue.start <= time).map(cue => cue.pitch)
 }
 
+// The phrases in this exchange: the call, if it was kept, and the source of each note.
+pub fn Exchange.phrase_numbers(self) -> List<Int> { @numbers_by_need(0) }
+
 // The phrases in this exchange, most needed first: the call, the sources that have been heard, from
 // the latest back, and then those that are still to come.
 pub fn Exchange.numbers_by_need(self, sounded_count: Size) -> List<Int> {
