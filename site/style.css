@@ -61,11 +61,12 @@ h1 {
   .instrument { grid-area: 1 / 2 }
 }
 
-/* In their usual corner, toasts would cover the keys. */
-.toasts { --toasts-inset: auto 1rem 52dvh auto }
+/* In their usual corner, toasts would cover the keys. Here they clear Again too. */
+.toasts { --toasts-inset: auto 1rem 62dvh auto }
 
 /* On a phone that's held sideways, everything down to the keys has to fit without scrolling. */
 @media (max-height: 500px) {
   :root { --card-height: 60px; --keyboard-width: min(100vw - 16px, 600px); --keyboard-height: 96px }
   main > header { padding-block: 3px }
+  .toasts { --toasts-inset: auto 1rem 54dvh auto }
 }

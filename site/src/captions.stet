@@ -51,6 +51,10 @@ fn plural_for(shared: [Step]) -> Str {
 
 fn top_note(heard: [Step]) -> Text { "the top note, {pitch_name(heard[heard.size - 1].top())}" }
 
+pub fn while_repeating(ago: Int) -> Text {
+  if ago == 1 { "Again: the last reply." } else { "Again: {ago} replies ago." }
+}
+
 pub fn afterward(exchange: Exchange, time: Int) -> Text {
   sounded = exchange.sounded(time)
   was_stopped = time < exchange.end

@@ -28,6 +28,7 @@ pub fn set_favored(number: Int, is_favored: Bool) {
 pub fn erase(phrase: Phrase) {
   mirror.forget()
   @saved.change(it => it.erase(phrase.number))
+  mirror.forget_erased()
   offer_undo(phrase)
 }
 
@@ -45,12 +46,12 @@ action offer_undo(phrase: Phrase) {
 pub fn erase_all() {
   claim mirror.forget called and session.drop_phrase called
 
-  drop_copies()
   session.drop_phrase()
 
   // These go first, since the slot won't replace unreadable text that it has no room to set aside.
   for (area, key) in stored_keys() { _ = Storage.set(area, key, none) }
   @saved.set(Memory())
+  drop_copies()
   look_for_text()
 }
 
@@ -85,9 +86,10 @@ fn say_unreadable() {
 }
 
 // A reply and an Undo each hold notes of their own. Those mustn't outlast "Erase all", or a change
-// in another tab, which may have been one.
+// in another tab, which may have been one. A remembered reply stays if its phrases have.
 fn drop_copies() {
   mirror.forget()
+  mirror.forget_erased()
   offer_undo.stop()
 }
 

@@ -20,6 +20,11 @@ pub Listener is Speaker {
   }
 }
 
+pub fn Listener.clear(edit self) {
+  @heard.clear()
+  @mirrored.clear()
+}
+
 // The notes that the mirror has played.
 pub fn Listener.reply(self) -> Text { @mirrored.map(it => it.name).join(" ") }
 

@@ -1,5 +1,6 @@
-// What the mirror is playing, or last played.
+// What the mirror is playing, and what it has played.
 import ./exchange { Exchange }
+import ./history { History }
 import ./library
 import ./notes { Note, Phrase, Pitch }
 import ./reply
@@ -23,7 +24,14 @@ pub var picked = List<Int>()
 pub var playhead = 0
 var began_at = Clock.monotonic()
 
+var remembered = History()
+
+// How many replies ago the latest exchange was first heard, or none if it isn't a repeat.
+var latest_ago: Int? = none
+
 pub live is_playing = perform.running
+pub live repeating = if @is_playing { @latest_ago } else { none }
+pub live can_repeat = not @remembered.replies.is_empty()
 pub live sounded = @latest?.sounded(@playhead) else []
 
 // The keys that are down in a replayed call, and in the reply.
@@ -43,6 +51,14 @@ pub fn answer(call: [Note], number: Int?, pause: Int) {
 // Plays a kept phrase again, and then answers it.
 pub fn replay(phrase: Phrase) { perform(prepare(phrase.notes, phrase.number, breath), 0) }
 
+// Plays a remembered reply again, without its call.
+pub fn repeat() {
+  ago = @remembered.next_ago(@repeating)
+  exchange = @remembered.replies.get(ago - 1)?.exchange else return
+  interrupt()
+  perform(exchange, exchange.answer_start, ago: ago)
+}
+
 fn prepare(call: [Note], number: Int?, pause: Int) -> Exchange {
   // The composer gets every kept phrase with its star, all of the call, and her setting. Its seed
   // is drawn afresh, so that no trace of an erased phrase can get in that way.
@@ -58,6 +74,7 @@ fn prepare(call: [Note], number: Int?, pause: Int) -> Exchange {
 pub fn interrupt() {
   claim if old perform.running { Speaker.hush called }
 
+  remember.stop()
   if not perform.running { return }
   perform.stop()
   Speaker.hush()
@@ -73,21 +90,33 @@ pub fn forget() {
   @picked.clear()
 }
 
+pub fn forget_erased() { @remembered.drop_erased(library.phrases) }
+
 pub fn pick(source: Int) { @picked.insert(0, source) }
 
 fn elapsed() -> Int { (Clock.monotonic() - @began_at).ms() }
 
-action perform(exchange: Exchange, from: Int) {
+action perform(exchange: Exchange, from: Int, ago: Int? = none) {
   restart if running
 
   @latest = exchange
+  @latest_ago = ago
   @picked.clear()
   @playhead = from
   @began_at = Clock.monotonic() - Duration.from_ms(from)
   if from < exchange.answer_start { await sound(exchange.call, :player) }
+  if ago is none { remember(exchange) }
   await sound(exchange.answer, :mirror)
   await wait_until(exchange.end)
   @playhead = exchange.end
+}
+
+// A reply counts once its first note begins, which is a little after the speaker is given it.
+action remember(exchange: Exchange) {
+  restart if running
+
+  await wait_until(exchange.answer_start)
+  @remembered.add(exchange, library.phrases)
 }
 
 fn sound(cues: List<Cue>, voice: Voice) {

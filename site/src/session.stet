@@ -68,6 +68,13 @@ pub fn replay(phrase: Phrase) {
   mirror.replay(phrase)
 }
 
+pub fn hear_again() {
+  if not mirror.can_repeat { return }
+  release_all()
+  cut_phrase_short()
+  mirror.repeat()
+}
+
 // Whatever she's in the middle of playing is kept, though it gets no reply.
 fn cut_phrase_short() {
   wait_for_pause.stop()

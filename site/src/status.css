@@ -4,20 +4,25 @@
   display: flex;
   align-items: safe center;  /* A long caption runs down over the glass, and not up over the labels. */
   justify-content: center;
+  width: min(100%, 780px);
   height: 50px;
-  padding-inline: 14px;
+  margin-inline: auto;
+  padding-inline: 5rem;  /* This leaves room for Again. */
 }
 
-/* It hangs in the top of the mirror, where it stays put as the caption changes. */
+/* Both stay put as the caption changes. Again is beside it, and Stop hangs in the top of the mirror. */
 button {
   position: absolute;
-  top: calc(100% + 12px);
   border: 1px solid #8e9be066;
   border-radius: 99px;
   background: #131731cc;
 }
 
+.again { right: 10px }
+.stop { top: calc(100% + 12px); inset-inline: 0; width: fit-content; margin-inline: auto }
+
 .caption {
+  margin: 0;
   color: #d9dcf2;
   font-family: var(--font-heading);
   font-size: 1.12rem;
@@ -29,12 +34,12 @@ button {
 }
 
 @media (max-width: 700px) {
-  .narration { height: 62px }
+  .narration { height: 62px; padding-left: 10px }
   .caption { font-size: min(1rem, 4.2vw) }
 }
 
 @media (max-height: 500px) {
-  .narration { height: 38px }
+  .narration { width: min(100%, 960px); height: 38px }
   .caption { margin-block: 7px; font-size: 0.9rem }
-  button { top: calc(100% + 4px) }
+  .stop { top: calc(100% + 4px) }
 }

@@ -1,10 +1,11 @@
-// The line that says what's going on, with a button to stop the mirror.
+// The line that says what's going on, with buttons to hear a reply again and to stop the mirror.
 import ./captions
 import ./library
 import ./mirror
 import ./session
 
 live caption = match mirror.latest {
+  _ if mirror.repeating is some(ago) => captions.while_repeating(ago)
   some(exchange) if mirror.is_playing => captions.while_playing(exchange, mirror.playhead)
   some(exchange) => captions.afterward(exchange, mirror.playhead)
   none if session.is_recording => "The mirror is listening…"
@@ -15,9 +16,17 @@ live caption = match mirror.latest {
 pub view Status() {
   <div class="narration">
     <p class="caption" role="status">{@caption}</p>
+    <button
+      class="small again"
+      disabled={not mirror.can_repeat}
+      data-tip="Hear a reply again"
+      on.click={session.hear_again()}
+    >
+      "Again"
+    </button>
     if mirror.is_playing {
       <button
-        class="small"
+        class="small stop"
         data-tip="Or just play over it"
         data-tip-keys="Esc"
         on.click={mirror.interrupt()}
