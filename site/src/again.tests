@@ -186,6 +186,62 @@ test "the reply to a card counts from its first note, and not before" {
   }
 }
 
+test "with nothing to hear, Backspace doesn't even end her phrase" {
+  tab = open_with(["CDEF"])
+  tab.press("backspace")
+  expect Speaker.heard == []
+    and caption(tab) == "Play something. The mirror answers when you pause."
+  play(tab, "CD")
+  tab.press("backspace")
+  wait(2s)
+  expect Speaker.reply() == "E4 F4"
+}
+
+test "Backspace plays the last reply after a call that got none, and only once if it's held" {
+  tab = after_one_reply()
+  play(tab, "B")
+  wait(2s)
+  Speaker.clear()
+  tab.press("ctrl+backspace")
+  tab.key_down("backspace")
+  wait(100ms)
+  tab.key_repeat("backspace")
+  wait(2s)
+  expect Speaker.heard == ["mirror E4", "mirror F4"]
+}
+
+// Tapping takes this test and the next to a real browser, which moves the focus in its own way.
+test "Backspace plays nothing in a dialog, wherever the focus has gone" {
+  set_time_limit(120s)
+  tab = after_two_replies()
+  Speaker.clear()
+  clicks: List<Str> = each(
+    ["How it works"],
+    ["5 phrases"],
+    ["5 phrases", "Erase all"],
+    ["5 phrases", "Erase phrase 4"],
+    ["5 phrases", "Erase phrase 4", "Undo"],
+  )
+
+  for button in clicks { tab.tap(button) }
+  tab.press("backspace")
+  expect Speaker.heard == []
+  while tab.count(css("dialog")) > 0 { tab.press("escape") }
+  tab.press("backspace")
+  expect Speaker.heard == ["mirror A4"]
+}
+
+test "the keys still play after Again is disabled while it has the focus" {
+  set_time_limit(120s)
+  tab = after_one_reply()
+  tab.tap("Again")
+  expect tab.is_focused("Again")
+  tab.store(:unsent, "phrases", saved_text([]))
+  expect tab.is_disabled("Again")
+  tab.key_down("a")
+  expect Speaker.heard.last() == "press C4"
+}
+
 // The first note of each reply that Again reaches, from the newest back.
 fn openings(tab: BrowserTab) -> Text {
   var names = List<Text>()

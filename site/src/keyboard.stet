@@ -1,4 +1,5 @@
 // The player's keyboard, for the mouse, for fingers and for the computer's keys.
+import widgets/shortcuts
 import ./keys { Key }
 import ./library
 import ./matching
@@ -10,6 +11,11 @@ live scores = matching.scores_of(library.phrases)
 pub fn key_down(event: KeyEvent) {
   // A Mac reports no key as let go while Command is down.
   if event.key == "Meta" { session.release_all() }
+  if shortcuts.keys_of(event) == "backspace" {
+    event.prevent_default()
+    if not event.repeat { session.hear_again() }
+  }
+
   if event.ctrl or event.meta or event.alt { return }
   pitch = keys.pitch_of_code(event.code) else return
   event.prevent_default()

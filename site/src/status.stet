@@ -20,6 +20,7 @@ pub view Status() {
       class="small again"
       disabled={not mirror.can_repeat}
       data-tip="Hear a reply again"
+      data-tip-keys="Backspace"
       on.click={session.hear_again()}
     >
       "Again"
