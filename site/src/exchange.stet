@@ -58,6 +58,11 @@ pub fn Exchange.new(
   Exchange { call, call_steps, call_number, matched, reply, answer, answer_start, end }
 }
 
+pub fn Exchange.renumbered(self, new_number: fn(Int) -> Int) -> Exchange {
+  notes = @reply.notes.map(it => Borrowed { ..it, source: new_number(it.source) })
+  Exchange { ..self, call_number: @call_number.map(new_number), reply: Reply { ..@reply, notes } }
+}
+
 // A held note would drone on under a passage that it never belonged to. So they're all let go at a
 // splice.
 fn answer_cues(notes: [Borrowed], from: Int) -> List<Cue> {

@@ -1,5 +1,6 @@
 // The replies that she can hear again. The composer never sees these.
 import ./exchange { Exchange }
+import ./memory { Memory }
 import ./notes { Note, Phrase }
 
 const most_remembered = 5
@@ -31,6 +32,14 @@ fn Remembered.is_intact(self, kept: [Phrase]) -> Bool {
 
 fn Remembered.had(self, number: Int, notes: [Note]) -> Bool {
   @phrases.any(it => it.number == number and it.notes == notes)
+}
+
+// Gives the phrases of each reply the numbers that they're about to have in the memory.
+pub fn History.renumber(edit self, memory: Memory) {
+  @replies = @replies.map(it => Remembered {
+    exchange: it.exchange.renumbered(number => memory.renumbered(number)),
+    phrases: it.phrases.map(phrase => Phrase { ..phrase, number: memory.renumbered(phrase.number) }),
+  })
 }
 
 // Which reply Again plays, given the one that's being repeated, if any. The last reply is 1 ago.

@@ -19,7 +19,14 @@ pub live can_erase_all = not @phrases.is_empty() or @has_stored_text
 var has_stored_text = false
 live other_tabs = storage.watch("phrases", on.outside_change: look_for_text())
 
-pub fn keep(notes: List<Note>) -> Int { @saved.change(it => it.keep(notes)) }
+pub fn keep(notes: List<Note>) -> Int {
+  prepare_for_new_number()
+  @saved.change(it => it.keep(notes))
+}
+
+fn prepare_for_new_number() {
+  if @saved.value.is_out_of_numbers() { mirror.follow_renumbering(@saved.value) }
+}
 
 pub fn set_favored(number: Int, is_favored: Bool) {
   @saved.change(it => it.set_favored(number, is_favored))
@@ -36,9 +43,8 @@ action offer_undo(phrase: Phrase) {
   overlap if running
 
   if await toasts.show_with_button("Phrase {phrase.number} is erased.", "Undo", duration: 6s) {
-    // If it needs a new number, they may all change, and a reply knows its sources by theirs.
     is_taken = @phrases.any(it => it.number == phrase.number)
-    if is_taken and @saved.value.is_out_of_numbers() { mirror.forget() }
+    if is_taken { prepare_for_new_number() }
     @saved.change(it => it.restore(phrase))
   }
 }

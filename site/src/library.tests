@@ -2,7 +2,8 @@ import json
 import test_tabs { BrowserTab, css, open_blank_tab, open_tab, wait }
 import ./listener { Listener }
 import ./player {
-  erase_everything, notes_of, open_with, open_with_text, play, saved_text, shelved, stores_notes,
+  caption, erase_everything, notes_of, open_with, open_with_text, play, saved_text, shelved,
+  stores_notes,
 }
 import ./speaker { Speaker }
 import ./tunes { tune }
@@ -211,6 +212,50 @@ test "an Undo that renumbers the phrases leaves no thread pointing at an old num
   expect tab.count(css(".loom .thread")) == 2
   tab.click("Undo")
   expect cards(tab) == ["C4 D4 E4", "G4 C4", "A4 B4*"] and tab.count(css(".borrowed")) == 0
+}
+
+// She has heard E4 from phrase 2, in reply to the phrase with the largest number.
+fn before_renumbering() -> BrowserTab {
+  tab = open_on_phrases([
+    Phrase { number: 2, notes: tune("DE") },
+    Phrase { number: 3, notes: tune("ef") },
+    Phrase { number: largest - 1, notes: tune("AB") },
+    Phrase { number: largest, notes: tune("AB") },
+  ])
+
+  tab.click("Erase phrase {largest}")
+  play(tab, "CD")
+  wait(2s)
+  tab
+}
+
+test "a remembered reply follows its source and its call to their new numbers" {
+  tab = before_renumbering()
+  if each(true, false) { tab.click("Undo") } else { play(tab, "GA") }
+  tab.click("Again")
+  wait(1s)
+  expect Speaker.reply() == "E4 E4" and shelved(tab) == "1 2 3 4 5"
+  expect tab.count(css("[aria-label='Phrase 1'] .thread")) == 1
+  expect caption(tab).starts_with("The mirror borrowed from phrase 1.")
+  erased = each(1, 2, 4)
+  tab.click("Erase phrase {erased}")
+  expect tab.is_enabled("Again") == (erased == 2)
+}
+
+test "a card's reply goes with that card, even if pressing it renumbered the phrases" {
+  tab = open_on_phrases([
+    Phrase { number: 2, notes: tune("CD") },
+    Phrase { number: 3, notes: tune("ef") },
+    Phrase { number: largest, notes: tune("DE") },
+  ])
+
+  play(tab, "GA")
+  tab.click("Play phrase 2")
+  wait(2s)
+  expect Speaker.reply() == "E4" and notes_of(tab, 1) == "C4 D4"
+  erased = each(1, 2)
+  tab.click("Erase phrase {erased}")
+  expect tab.is_enabled("Again") == (erased == 2)
 }
 
 test "however long the numbers are, each card's buttons stay on it, and the page doesn't scroll" {

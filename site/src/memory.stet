@@ -78,6 +78,9 @@ pub fn Memory.set_favored(edit self, number: Int, is_favored: Bool) {
 
 pub fn Memory.is_out_of_numbers(self) -> Bool { @phrases.last()?.number == Int.max_value() }
 
+// The number that a kept phrase would get from a renumbering.
+pub fn Memory.renumbered(self, number: Int) -> Int { @phrases.count(it => it.number <= number) }
+
 // A number above all the others. If there's none, the phrases are numbered afresh from 1.
 fn Memory.free_number(edit self) -> Int {
   if @is_out_of_numbers() {

@@ -2,6 +2,7 @@
 import ./exchange { Exchange }
 import ./history { History }
 import ./library
+import ./memory { Memory }
 import ./notes { Note, Phrase, Pitch }
 import ./reply
 import ./settings
@@ -91,6 +92,12 @@ pub fn forget() {
 }
 
 pub fn forget_erased() { @remembered.drop_erased(library.phrases) }
+
+// A reply knows its phrases by their numbers, so this has to come just before those change.
+pub fn follow_renumbering(memory: Memory) {
+  forget()
+  @remembered.renumber(memory)
+}
 
 pub fn pick(source: Int) { @picked.insert(0, source) }
 

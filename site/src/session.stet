@@ -63,9 +63,11 @@ action wait_for_pause() {
 }
 
 pub fn replay(phrase: Phrase) {
+  // Keeping her own phrase may change this one's number, but not its place.
+  place = library.phrases.find_where(it => it.number == phrase.number) else return
   release_all()
   cut_phrase_short()
-  mirror.replay(phrase)
+  mirror.replay(library.phrases[place])
 }
 
 pub fn hear_again() {
