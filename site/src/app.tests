@@ -36,6 +36,21 @@ test "the help opens and closes, and typing in it plays nothing" {
   expect tab.count(role(:dialog)) == 0 and shelved(tab) == ""
 }
 
+test "the help opens at its title on a phone, every time, and mentions Again" {
+  set_time_limit(120s)
+  (width, height) = each((320, 640), (390, 760), (844, 390))
+  tab = open_tab("/")
+  tab.resize(width, height)
+  for _ in 0..2 {
+    tab.click("How it works")
+    wait(500ms)
+    (box, title) = (tab.bounding_box(role(:dialog)), tab.bounding_box(css("dialog h2")))
+    expect 0.0 <= box.y < title.y and title.y + title.height < F64(height) / 2.0
+    expect tab.has_text(role(:dialog), "Again, or Backspace, plays the last reply")
+    tab.click("Close")
+  }
+}
+
 test "Escape closes a dialog once it has stopped the mirror" {
   tab = open_tab("/")
   tab.click(show_me)

@@ -23,6 +23,7 @@
 .invitation p { max-width: 38rem; margin: 0; font-size: 1rem; color: var(--quiet) }
 .invitation button { padding-inline: 18px; border: 1px solid #8e9be066; border-radius: 99px; background: #1b2042 }
 
+.help h2 { outline: none }
 dl { display: block }
 dt { color: var(--player); font-weight: 600 }
 dd { margin: 2px 0 14px }

@@ -28,7 +28,8 @@ pub view Invitation() {
 
 pub view Help(on.close) {
   <dialog.Dialog class="help" aria-label="How it works" on.close={on.close()}>
-    <h2>"How it works"</h2>
+    // Otherwise Close would get the focus, and a small screen would scroll down to it.
+    <h2 tabindex="-1" autofocus>"How it works"</h2>
     <dl>
       <dt>"Play, and pause."</dt>
       <dd>
@@ -45,6 +46,10 @@ pub view Help(on.close) {
       <dt>"Follow the threads."</dt>
       <dd>
         "Each runs from a note of the reply to the note of yours that it borrowed. If that phrase has no room for a card, it has a marker, which you can press to get one. The mirror invents nothing, so every step that it takes is one that you took first."
+      </dd>
+      <dt>"Hear it again."</dt>
+      <dd>
+        "Again, or Backspace, plays the last reply just as it was. Press it during a repeat to go further back, through the last five. They last until you reload, or erase a phrase that they came from."
       </dd>
       <dt>"Steer it."</dt>
       <dd>
