@@ -3,6 +3,7 @@ import widgets/dialog
 import widgets/toasts
 import widgets/tooltips
 import ./collection { Collection }
+import ./history
 import ./keyboard { Keyboard }
 import ./library
 import ./loom { Loom }
@@ -23,6 +24,20 @@ claim never uses Speaker.play except [mirror.sound]
 
 // However a phrase comes to be erased, the reply that may have borrowed from it goes first.
 claim before memory.Memory.erase(_, _) { mirror.forget called }
+
+// All that's played is an exchange that has just been composed, or the very notes of a remembered
+// reply without its call.
+claim before mirror.sound(cues, voice) {
+  (any mirror.prepare returned composed { cues == composed.call or cues == composed.answer })
+    or any history.History.recall returned some(recalled) {
+      voice == :mirror and cues == recalled.answer
+    }
+}
+
+// Only a reply that has just been composed is remembered, so a repeat never counts as a new one.
+claim before history.History.add(_, exchange, _) {
+  any mirror.prepare returned composed { composed == exchange }
+}
 
 view Page() {
   var shows_collection = false

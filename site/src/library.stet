@@ -33,6 +33,8 @@ pub fn set_favored(number: Int, is_favored: Bool) {
 }
 
 pub fn erase(phrase: Phrase) {
+  claim mirror.forget_erased called
+
   mirror.forget()
   @saved.change(it => it.erase(phrase.number))
   mirror.forget_erased()
@@ -50,7 +52,7 @@ action offer_undo(phrase: Phrase) {
 }
 
 pub fn erase_all() {
-  claim mirror.forget called and session.drop_phrase called
+  claim mirror.forget called and mirror.forget_erased called and session.drop_phrase called
 
   session.drop_phrase()
 

@@ -54,8 +54,12 @@ pub fn replay(phrase: Phrase) { perform(prepare(phrase.notes, phrase.number, bre
 
 // Plays a remembered reply again, without its call.
 pub fn repeat() {
+  // It teaches the mirror nothing.
+  claim never uses Storage
+  claim never uses Random
+
   ago = @remembered.next_ago(@repeating)
-  exchange = @remembered.replies.get(ago - 1)?.exchange else return
+  exchange = @remembered.recall(ago) else return
   interrupt()
   perform(exchange, exchange.answer_start, ago: ago)
 }
@@ -75,10 +79,12 @@ fn prepare(call: [Note], number: Int?, pause: Int) -> Exchange {
 pub fn interrupt() {
   claim if old perform.running { Speaker.hush called }
 
+  if perform.running {
+    perform.stop()
+    Speaker.hush()
+  }
+
   remember.stop()
-  if not perform.running { return }
-  perform.stop()
-  Speaker.hush()
 }
 
 // A reply that was composed before an erasure may have the erased phrase in it, so it has to go.
