@@ -136,6 +136,19 @@ class Sound(unittest.TestCase):
         recording = self.studio.record(5, steps, [PILE])
         self.assert_in_tune(recording, 2600 + 1200 + 240, HERTZ[14])
 
+    def test_a_repeat_sounds_as_its_reply_did(self):
+        phrase = [(60, 0, 100), (64, 300, 500), (67, 900, 100), (71, 600, 500)]
+        again = REPLY_START + 3000
+        recording = self.studio.record(8, CALL + press("Backspace", again, again + 50), [phrase])
+        onsets = recording.onsets(AUDIBLE)[1:]
+        self.assertEqual(len(onsets), 6)
+        for first, second in zip(onsets, onsets[3:]):
+            self.assertAlmostEqual(second - first, 3000, delta=15)
+        self.assert_in_tune(recording, again + 240, HERTZ[4])
+        for time in range(0, 2400, 100):
+            first = recording.peak(REPLY_START + time + 20, REPLY_START + time + 80)
+            self.assertAlmostEqual(recording.peak(again + time + 20, again + time + 80), first, delta=0.01)
+
     def test_a_chord_does_not_clip_and_its_echo_dies_away(self):
         steps = [step for key in ["KeyA", "KeyD", "KeyG", "KeyK"] for step in press(key, 100, 600)]
         recording = self.studio.record(4, steps, has_echo=True)
