@@ -32,9 +32,15 @@ pub fn History.add(edit self, exchange: Exchange, kept: [Phrase]) {
   }
 
   if exchange.answer.is_empty() { return }
-  numbers = exchange.phrase_numbers()
-  @replies.insert(0, Remembered { exchange, phrases: kept.filter(it => numbers.has(it.number)) })
+  @replies.insert(0, Remembered { exchange, phrases: phrases_in(exchange, kept) })
   @replies.truncate(most_remembered)
+}
+
+fn phrases_in(exchange: Exchange, kept: [Phrase]) -> List<Phrase> {
+  claim result == kept.filter(it => names(exchange, it.number))
+
+  numbers = Set.of(exchange.phrase_numbers())
+  kept.filter(it => numbers.has(it.number))
 }
 
 // Drops each reply that borrowed from, or answered, a phrase that's no longer kept.
@@ -70,8 +76,10 @@ spec fn is_unchanged(number: Int, before: [Phrase], kept: [Phrase]) -> Bool {
 fn Remembered.is_intact(self, kept: [Phrase]) -> Bool {
   claim result == is_still_kept(self, kept)
 
+  named = phrases_in(@exchange, kept)
+  prove every phrase in named { kept.has(phrase) }
   @exchange.phrase_numbers().all(number => {
-    kept.any(now => now.number == number and @had(number, now.notes))
+    named.any(now => now.number == number and @had(number, now.notes))
   })
 }
 
