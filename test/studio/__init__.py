@@ -64,6 +64,13 @@ def fourier(xs):
     return [a + b for a, b in zip(evens, odds)] + [a - b for a, b in zip(evens, odds)]
 
 
+def saved_text(phrases):
+    return json.dumps({"phrases": [
+        {"number": i + 1, "notes": [dict(zip(("pitch", "gap", "hold"), it)) for it in notes]}
+        for i, notes in enumerate(phrases)
+    ]})
+
+
 class Studio:
     """Speaks Chromium's DevTools protocol, over a pair of pipes."""
 
@@ -71,13 +78,17 @@ class Studio:
         self.browser, self.address = browser, address
         self.last_id, self.session, self.unread = 0, None, bytearray()
 
-    def send(self, method, **params):
+    def post(self, method, **params):
+        """Doesn't wait for the answer."""
         self.last_id += 1
         message = {"id": self.last_id, "method": method, "params": params}
         if self.session:
             message["sessionId"] = self.session
         self.browser.stdin.write(json.dumps(message).encode() + b"\0")
         self.browser.stdin.flush()
+
+    def send(self, method, **params):
+        self.post(method, **params)
         answer = self.receive(lambda it: it.get("id") == self.last_id)
         assert "error" not in answer, answer
         return answer["result"]
@@ -127,10 +138,7 @@ class Studio:
         The hall's echo is left out unless it's asked for, so that silence can be measured.
         In stereo, each sample is that of the louder side, which only suits measuring peaks.
         """
-        saved = json.dumps({"phrases": [
-            {"number": i + 1, "notes": [dict(zip(("pitch", "gap", "hold"), it)) for it in notes]}
-            for i, notes in enumerate(phrases)
-        ]})
+        saved = saved_text(phrases)
         options = json.dumps({
             "saved": saved, "seconds": seconds, "rate": RATE, "hasEcho": has_echo, "isStereo": is_stereo,
         })

@@ -1,0 +1,139 @@
+"""Plays the built page on the real clock. Times are in milliseconds."""
+import json
+import math
+import os
+import time
+import unittest
+
+from . import open_studio, saved_text
+
+C4, D4, E4, F4, G4, A4, B4, C5, D5 = 60, 62, 64, 65, 67, 69, 71, 72, 74
+CODES = dict(zip((C4, D4, E4, F4, G4, A4, B4, C5, D5), (f"Key{it}" for it in "ASDFGHJKL")))
+
+# Notes each tone that's given to Web Audio. A tone is two waves, of which the first has its pitch.
+SPY = """
+window.waves = [];
+const start = OscillatorNode.prototype.start;
+OscillatorNode.prototype.start = function (time) {
+  waves.push([this.frequency.value, time * 1000]);
+  start.call(this, time);
+};
+"""
+
+# A point near the front of each white key.
+KEY_POINTS = """[...document.querySelectorAll(".key:not(.black)")]
+  .map((key) => key.getBoundingClientRect())
+  .map((box) => ({ x: box.x + box.width / 2, y: box.y + box.height * 0.8 }))"""
+
+
+def tune(*steps):
+    """Each step is a pitch, or a list of them for a chord. Gives (pitch, gap, hold) for each note."""
+    chords = [step if isinstance(step, list) else [step] for step in steps]
+    notes = [(pitch, 10 if i else 300, 200) for chord in chords for i, pitch in enumerate(chord)]
+    return [(notes[0][0], 0, 200), *notes[1:]]
+
+
+def moves(notes, grip="key", start=0):
+    """The steps by which a "key", a "finger" or the "mouse" plays these notes."""
+    steps = []
+    for pitch, gap, hold in notes:
+        start += gap
+        steps += [(start, grip, "down", pitch), (start + hold, grip, "up", pitch)]
+    return steps
+
+
+class Visit:
+    def __init__(self, studio):
+        self.studio = studio
+        self.wait_for(lambda: self.read("!!document.querySelector('.key')"))
+        self.points = dict(zip(CODES, self.read(KEY_POINTS)))
+
+    def read(self, script):
+        return json.loads(self.studio.evaluate(f"JSON.stringify({script})"))
+
+    def wait_for(self, condition):
+        deadline = time.monotonic() + 20
+        while not condition() and time.monotonic() < deadline:
+            time.sleep(0.02)
+
+    def perform(self, steps):
+        """Sends each step on time, whether or not the page has taken the one before.
+
+        A step is its time, the name of one of the next methods, and that method's arguments.
+        Each event is stamped with its step's time, as a real device stamps its own.
+        """
+        began = time.time()
+        for at, method, *arguments in sorted(steps, key=lambda step: step[0]):
+            self.stamp = began + at / 1000
+            time.sleep(max(0, self.stamp - time.time()))
+            getattr(self, method)(*arguments)
+
+    def key(self, direction, pitch_or_code):
+        code = CODES.get(pitch_or_code, pitch_or_code)
+        kind = {"down": "rawKeyDown", "up": "keyUp"}[direction]
+        self.studio.post("Input.dispatchKeyEvent", type=kind, code=code, key=code, timestamp=self.stamp)
+
+    def mouse(self, direction, pitch):
+        kind = {"down": "mousePressed", "up": "mouseReleased"}[direction]
+        self.studio.post(
+            "Input.dispatchMouseEvent", type=kind, button="left", timestamp=self.stamp, **self.points[pitch])
+
+    def finger(self, direction, pitch):
+        kind = {"down": "touchStart", "up": "touchEnd"}[direction]
+        point = {"id": pitch, **self.points[pitch]}
+        self.studio.post("Input.dispatchTouchEvent", type=kind, touchPoints=[point], timestamp=self.stamp)
+
+    def busy(self, length):
+        script = f"for (const end = performance.now() + {length}; performance.now() < end;);"
+        self.studio.post("Runtime.evaluate", expression=script)
+
+    def saved(self):
+        """Each kept phrase, as (pitch, gap, hold) for each note."""
+        memory = self.read("JSON.parse(localStorage['stet-account/:unsent/phrases'] ?? '{}')")
+        return [
+            [(it["pitch"], it["gap"], it["hold"]) for it in phrase["notes"]]
+            for phrase in memory.get("phrases", [])
+        ]
+
+    def tones(self):
+        """Each tone's pitch and its start on the sound card's clock, in the order that they begin."""
+        tones = [(round(69 + 12 * math.log2(hertz / 440)), start) for hertz, start in self.read("waves")[::2]]
+        return sorted(tones, key=lambda tone: tone[1])
+
+    def pitches(self):
+        return [pitch for pitch, _ in self.tones()]
+
+    def caption(self):
+        return self.read("document.querySelector('.caption').textContent")
+
+    def wait_for_caption(self, opening):
+        self.wait_for(lambda: self.caption().startswith(opening))
+
+
+class VisitCase(unittest.TestCase):
+    @classmethod
+    def setUpClass(cls):
+        opened = open_studio(os.environ["SITE"])
+        cls.studio = opened.__enter__()
+        cls.addClassCleanup(opened.__exit__, None, None, None)
+
+    def visit(self, *phrases):
+        """Closes the last visit, and opens the page with storage of its own and these phrases kept."""
+        studio = self.studio
+        studio.session = None
+        for old in studio.send("Target.getBrowserContexts")["browserContextIds"]:
+            studio.send("Target.disposeBrowserContext", browserContextId=old)
+
+        # The page takes these in, as it does those that its first version saved.
+        keep = f"localStorage.setItem('phrases', {json.dumps(saved_text(phrases))});"
+        studio.open_page(first_script=keep + SPY, **studio.send("Target.createBrowserContext"))
+        return Visit(studio)
+
+    def assert_saved(self, visit, *phrases):
+        """A saved time may be 2 ms from the browser's own."""
+        visit.wait_for(lambda: len(visit.saved()) >= len(phrases))
+        saved = visit.saved()
+        self.assertEqual(*([[note[0] for note in it] for it in side] for side in (saved, phrases)))
+        for kept, played in zip(saved, phrases):
+            error = max(abs(a - b) for pair in zip(kept, played) for a, b in zip(*pair))
+            self.assertLessEqual(error, 2, f"saved {kept} in place of {played}")
