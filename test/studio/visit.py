@@ -62,6 +62,10 @@ class Visit:
         A step is its time, the name of one of the next methods, and that method's arguments.
         Each event is stamped with its step's time, as a real device stamps its own.
         """
+        self.boxes = {
+            step[2]: self.read(f"document.querySelector('{step[2]}').getBoundingClientRect()")
+            for step in steps if step[1] == "click"
+        }
         began = time.time()
         for at, method, *arguments in sorted(steps, key=lambda step: step[0]):
             self.stamp = began + at / 1000
@@ -74,14 +78,22 @@ class Visit:
         self.studio.post("Input.dispatchKeyEvent", type=kind, code=code, key=code, timestamp=self.stamp)
 
     def mouse(self, direction, pitch):
-        kind = {"down": "mousePressed", "up": "mouseReleased"}[direction]
+        kind = {"down": "mousePressed", "move": "mouseMoved", "up": "mouseReleased"}[direction]
         self.studio.post(
             "Input.dispatchMouseEvent", type=kind, button="left", timestamp=self.stamp, **self.points[pitch])
 
-    def finger(self, direction, pitch):
-        kind = {"down": "touchStart", "up": "touchEnd"}[direction]
-        point = {"id": pitch, **self.points[pitch]}
+    def finger(self, direction, pitch, first_pitch=None):
+        """A finger is known by the key that it came down on."""
+        kind = {"down": "touchStart", "move": "touchMove", "up": "touchEnd"}[direction]
+        point = {"id": first_pitch or pitch, **self.points[pitch]}
         self.studio.post("Input.dispatchTouchEvent", type=kind, touchPoints=[point], timestamp=self.stamp)
+
+    def click(self, selector):
+        box = self.boxes[selector]
+        for kind in ("mousePressed", "mouseReleased"):
+            self.studio.post(
+                "Input.dispatchMouseEvent", type=kind, button="left", clickCount=1, timestamp=self.stamp,
+                x=box["x"] + box["width"] / 2, y=box["y"] + box["height"] / 2)
 
     def busy(self, length):
         script = f"for (const end = performance.now() + {length}; performance.now() < end;);"

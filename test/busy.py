@@ -1,0 +1,77 @@
+#!/usr/bin/env -S python3 -B
+"""However she plays, and whenever the page is busy, it keeps just what she played.
+
+Times are in milliseconds. A pause of 1,200 ends a phrase.
+"""
+import random
+import unittest
+
+from studio.visit import A4, B4, C4, C5, CODES, D4, E4, F4, G4, VisitCase, moves, tune
+
+
+def draw_phrase(draw, start):
+    """Gives its notes, and the steps that play them. No key is in it twice."""
+    notes, steps, mouse_is_free_at = [], [], 0
+    for i, pitch in enumerate(draw.sample(list(CODES), 5)):
+        gap = 0 if i == 0 else draw.randint(*draw.choice([(70, 250)] + [(3, 60)] * (i > 1)))
+        start, hold = start + gap, draw.randint(10, 300)
+        grip = draw.choice(["key", "finger"] + ["mouse"] * (start > mouse_is_free_at))
+        if grip == "mouse":
+            mouse_is_free_at = start + hold
+        notes.append((pitch, gap, hold))
+        steps += moves([(pitch, 0, hold)], grip, start)
+    return notes, steps
+
+
+def end_of(steps):
+    return max(step[0] for step in steps)
+
+
+class Busy(VisitCase):
+    def test_drawn_phrases_are_kept_as_they_were_played(self):
+        for seed in range(6):
+            with self.subTest(seed=seed):
+                draw = random.Random(seed)
+                first, steps = draw_phrase(draw, 0)
+                second, later = draw_phrase(draw, end_of(steps) + 1250)
+                stalls = [(draw.randrange(end_of(later)), "busy", draw.choice([80, 400, 1600])) for _ in range(2)]
+                visit = self.visit()
+                visit.perform(steps + later + stalls)
+                self.assert_saved(visit, first, second)
+
+    def test_a_stall_neither_makes_a_pause_nor_hides_one(self):
+        rests = [(C4, 0, 100), (D4, 200, 100), (E4, 900, 100), (F4, 200, 100)]
+        for grip in ("key", "finger", "mouse"):
+            with self.subTest(grip):
+                visit = self.visit()
+                stalls = [(500, "busy", 1300), (2000, "busy", 1400)]
+                visit.perform(moves(rests, grip) + moves(tune(G4, A4), grip, 2700) + stalls)
+                self.assert_saved(visit, rests, tune(G4, A4))
+
+    def test_a_slide_keeps_each_key_that_it_crossed(self):
+        notes = [(C4, 0, 100), (D4, 100, 100), (E4, 100, 100), (F4, 100, 100)]
+        slide = [(0, "down", C4), (100, "move", D4), (200, "move", E4), (300, "move", F4), (400, "up", F4)]
+        visit = self.visit()
+        visit.perform([(at, "mouse", *move) for at, *move in slide] + [(20, "busy", 500)])
+        self.assert_saved(visit, notes)
+
+        # The browser hands over all of one finger's moves before the other's.
+        other = [(50, "down", C5), (150, "move", B4), (250, "move", A4), (350, "up", A4)]
+        visit = self.visit()
+        visit.perform(
+            [(at, "finger", *move, C4) for at, *move in slide]
+            + [(at, "finger", *move, C5) for at, *move in other] + [(70, "busy", 500)])
+        self.assert_saved(visit, [(C4, 0, 100)] + [(it, 50, 100) for it in (C5, D4, B4, E4, A4, F4)])
+
+    def test_a_key_that_is_let_go_for_her_is_held_until_she_asked(self):
+        for ending in [("key", "down", "Backspace"), ("key", "down", "Meta"), ("click", ".again"), ("click", ".listen")]:
+            with self.subTest(ending):
+                visit = self.visit(tune(C4, D4))
+                visit.perform(moves(tune(C4)))
+                visit.wait_for_caption("The mirror borrowed")
+                visit.perform(moves(tune(G4)) + [(300, "key", "down", A4), (350, "busy", 400), (500, *ending)])
+                self.assert_saved(visit, tune(C4, D4), tune(G4, A4))
+
+
+if __name__ == "__main__":
+    unittest.main()
