@@ -3,7 +3,7 @@
 import time
 import unittest
 
-from studio.visit import A4, B4, C4, C5, D5, E4, F4, G4, VisitCase, moves, tune
+from studio.visit import A4, B4, C4, C5, D4, D5, E4, F4, G4, VisitCase, moves, tune
 
 
 class Rhythm(VisitCase):
@@ -29,6 +29,30 @@ class Rhythm(VisitCase):
                 visit = self.visit()
                 visit.perform(moves(notes, grip) + [(5, "busy", 350)])
                 self.assert_saved(visit, notes)
+
+    def test_a_slide_keeps_each_key_that_it_crossed(self):
+        notes = [(C4, 0, 100), (D4, 100, 100), (E4, 100, 100), (F4, 100, 100)]
+        slide = [(0, "down", C4), (100, "move", D4), (200, "move", E4), (300, "move", F4), (400, "up", F4)]
+        visit = self.visit()
+        visit.perform([(at, "mouse", *move) for at, *move in slide] + [(20, "busy", 500)])
+        self.assert_saved(visit, notes)
+
+        # The browser hands over all of one finger's moves before the other's.
+        other = [(50, "down", C5), (150, "move", B4), (250, "move", A4), (350, "up", A4)]
+        visit = self.visit()
+        visit.perform(
+            [(at, "finger", *move, C4) for at, *move in slide]
+            + [(at, "finger", *move, C5) for at, *move in other] + [(70, "busy", 500)])
+        self.assert_saved(visit, [(C4, 0, 100)] + [(it, 50, 100) for it in (C5, D4, B4, E4, A4, F4)])
+
+    def test_a_key_that_is_let_go_for_her_is_held_until_she_asked(self):
+        for ending in [("key", "down", "Backspace"), ("key", "down", "Meta"), ("click", ".again"), ("click", ".listen")]:
+            with self.subTest(ending):
+                visit = self.visit(tune(C4, D4))
+                visit.perform(moves(tune(C4)))
+                visit.wait_for_caption("The mirror borrowed")
+                visit.perform(moves(tune(G4)) + [(300, "key", "down", A4), (350, "busy", 400), (500, *ending)])
+                self.assert_saved(visit, tune(C4, D4), tune(G4, A4))
 
 
 if __name__ == "__main__":

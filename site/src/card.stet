@@ -36,7 +36,7 @@ pub view Card(phrase: Phrase, is_shelved: Bool = false, on.play) {
         aria-label="Play phrase {phrase.number}"
         data-tip="Hear it, and a reply"
         on.click={
-          session.replay(phrase)
+          session.replay(phrase, event.time_stamp)
           on.play()
         }
       >

@@ -1,43 +1,77 @@
 // The player's keyboard, for the mouse, for fingers and for the computer's keys.
+import browser
 import widgets/shortcuts
 import ./keys { Key }
 import ./library
 import ./matching
-import ./notes { pitch_name }
+import ./notes { Pitch, pitch_name }
 import ./session
 
 live scores = matching.scores_of(library.phrases)
 
+// While nothing has the focus, Stet gives a key's handler a copy of the browser's event, which is
+// stamped as the handler runs. Only the original says when the key moved.
+var original: KeyboardEvent? = none
+
+task note_originals {
+  window.on_keydown(event => note_original(event), capture: true)
+  window.on_keyup(event => note_original(event), capture: true)
+}
+
+// A copy is sent while its original is still being handled.
+fn note_original(event: KeyboardEvent) {
+  if @original is some(original) and original.event_phase != original.none { return }
+  @original = event
+}
+
+fn time_of(event: KeyEvent) -> F64 { @original?.time_stamp else event.time_stamp }
+
 pub fn key_down(event: KeyEvent) {
   // A Mac reports no key as let go while Command is down.
-  if event.key == "Meta" { session.release_all() }
+  if event.key == "Meta" { session.release_all(time_of(event)) }
   if shortcuts.keys_of(event) == "backspace" {
     event.prevent_default()
-    if not event.repeat { session.hear_again() }
+    if not event.repeat { session.hear_again(time_of(event)) }
   }
 
   if event.ctrl or event.meta or event.alt { return }
   pitch = keys.pitch_of_code(event.code) else return
   event.prevent_default()
-  if not event.repeat { session.press(:typed(event.code), pitch) }
+  if not event.repeat { session.press(:typed(event.code), pitch, time_of(event)) }
 }
 
-pub fn key_up(event: KeyEvent) { session.release(:typed(event.code)) }
+pub fn key_up(event: KeyEvent) { session.release(:typed(event.code), time_of(event)) }
+
+// Each key that a pointer has been over since its last event, and when. A busy page gets a single
+// event for a whole slide.
+fn path_of(event: PointerEvent) -> List<(Pitch?, F64)> {
+  whole = browser.event_of(event.handle)?.as<browser.PointerEvent>() else panic("it's a pointer's")
+
+  // Not every browser has these, and none does without https.
+  moves = whole.get_coalesced_events() catch _ { [] }
+  (moves + [whole]).map(move => {
+    x = event.x + move.client_x - event.client_x
+    y = event.y + move.client_y - event.client_y
+    (keys.pitch_at(x / event.width, y / event.height), move.time_stamp)
+  })
+}
 
 pub view Keyboard() {
   var pointers_down = Set<Int>()
 
   fn follow(event: PointerEvent) {
     if not @pointers_down.has(event.id) { return }
-    match keys.pitch_at(event.x / event.width, event.y / event.height) {
-      some(pitch) => session.press(:pointer(event.id), pitch)
-      none => session.release(:pointer(event.id))
+    for (under, at) in path_of(event) {
+      match under {
+        some(pitch) => session.press(:pointer(event.id), pitch, at)
+        none => session.release(:pointer(event.id), at)
+      }
     }
   }
 
   fn lift(event: PointerEvent) {
     @pointers_down.swap_remove(event.id)
-    session.release(:pointer(event.id))
+    session.release(:pointer(event.id), event.time_stamp)
   }
 
   // A button that's let go in another window may never be reported.

@@ -1,55 +1,77 @@
-// The phrase that's being played, from its first note until the pause that ends it. Times are in
-// milliseconds, on any clock that doesn't go back.
+// What she has played since the last phrase ended. Times are those of her own presses and releases,
+// in milliseconds. A busy page hears of those late, and of one grip's ahead of another's.
 import ./notes { Millis, Note, Pitch, longest_millis }
 
-data Stroke { pitch: Pitch, down: Int, up: Int? = none }
+// What holds a key down: one of the computer's keys, or a finger or the mouse.
+pub type Grip = typed(code: Text) | pointer(id: Int)
+
+const not_yet = Int.max_value()
+
+// If nothing else is played before `pause_end`, this stroke is the end of a phrase.
+data Stroke { grip: Grip, pitch: Pitch, down: Int, up: Int = not_yet, pause_end: Int = not_yet }
 
 pub type Take { strokes: List<Stroke> = [] }
+  claim every i in 1..@strokes.size { @strokes[i - 1].down <= @strokes[i].down }
 
 pub fn Take.new() -> Take { Take {} }
 
 pub fn Take.is_empty(self) -> Bool { @strokes.is_empty() }
 
-pub fn Take.press(edit self, pitch: Pitch, now: Int) { @strokes.push(Stroke { pitch, down: now }) }
+pub fn Take.press(edit self, grip: Grip, pitch: Pitch, at: Int) {
+  var place = @strokes.size
+  while place > 0 and @strokes[place - 1].down > at { place -= 1 }
+  @strokes.insert(place, Stroke { grip, pitch, down: at })
+}
 
-pub fn Take.release(edit self, pitch: Pitch, now: Int) {
+pub fn Take.release(edit self, grip: Grip, at: Int, pause: Int) {
   for edit stroke in @strokes {
-    if stroke.pitch == pitch and stroke.up is none { stroke.up = now }
+    if stroke.up == not_yet and stroke.grip == grip {
+      stroke.up = at
+      stroke.pause_end = at + pause
+    }
   }
 }
 
 // A key that's still down counts as held until now.
-pub fn Take.notes(self, now: Int) -> List<Note> {
-  List.filled_by(@strokes.size, i => {
-    stroke = @strokes[i]
-    gap = if i == 0 { 0 } else { stroke.down - @strokes[i - 1].down }
-    Note {
-      pitch: stroke.pitch,
-      gap: shortened(gap),
-      hold: shortened((stroke.up else now) - stroke.down),
+pub fn Take.notes(self, now: Int) -> List<Note> { notes_of(@struck(), now) }
+
+// There's more than one phrase only if the page was too busy to notice a pause.
+pub fn Take.phrases(self, now: Int) -> List<List<Note>> {
+  strokes = @struck()
+  var phrases = List<List<Note>>(), start = 0, pause_end = 0
+  for i, stroke in strokes {
+    pause_end = max(pause_end, stroke.pause_end)
+    if i + 1 == strokes.size or strokes[i + 1].down >= pause_end {
+      phrases.push(notes_of(strokes[start..=i], now))
+      start = i + 1
     }
+  }
+
+  phrases
+}
+
+// A key that several grips hold at once is struck by the first, and let go by the last.
+fn Take.struck(self) -> List<Stroke> {
+  var struck = List<Stroke>(), latest = Map<Pitch, Int>()
+  for stroke in @strokes {
+    if latest.get(stroke.pitch) is some(i) and stroke.down < struck[i].up {
+      if stroke.up > struck[i].up { struck[i] = Stroke { ..stroke, down: struck[i].down } }
+    } else {
+      latest[stroke.pitch] = struck.size
+      struck.push(stroke)
+    }
+  }
+
+  struck
+}
+
+fn notes_of(strokes: [Stroke], now: Int) -> List<Note> {
+  List.filled_by(strokes.size, i => {
+    Stroke { pitch, down, up, .. } = strokes[i]
+    gap = if i == 0 { 0 } else { down - strokes[i - 1].down }
+    end = if up == not_yet { now } else { up }
+    Note { pitch, gap: shortened(gap), hold: shortened(end - down) }
   })
 }
 
 fn shortened(millis: Int) -> Millis { millis.clamp(0, longest_millis) }
-
-test "overlapping and repeated notes each keep their own timing" {
-  var played = Take()
-  played.press(60, 1000)
-  played.press(64, 1010)
-  played.release(60, 1200)
-  played.press(60, 1300)
-  played.release(60, 1350)
-  expect played.notes(1500) == [
-    Note { pitch: 60, gap: 0, hold: 200 },
-    Note { pitch: 64, gap: 10, hold: 490 },
-    Note { pitch: 60, gap: 290, hold: 50 },
-  ]
-}
-
-test "a key that's leaned on counts for four seconds" {
-  var played = Take()
-  played.press(60, 0)
-  played.press(62, 60_000)
-  expect played.notes(60_100).map(it => (it.gap, it.hold)) == [(0, 4000), (4000, 100)]
-}

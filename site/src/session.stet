@@ -1,20 +1,21 @@
-// What the player is doing at the keyboard.
+// What the player is doing at the keyboard. Each `at` is the time stamp of the event by which she
+// did it, since on a busy page the handler runs much later.
+import browser
 import ./library
 import ./mirror
 import ./notes { Note, Phrase, Pitch }
-import ./recording { Take }
+import ./recording { Grip, Take }
 import ./settings
 import ./speaker { Speaker }
 import ./steps { steps_of }
 import ./timeline
 
-// What holds a key down: one of the computer's keys, or a finger or the mouse.
-pub type Grip = typed(code: Text) | pointer(id: Int)
+// A key that she pressed while the page was busy reaches it within this many milliseconds after.
+const catch_up = 100
 
 var grips = Map<Grip, Pitch>()
 
 var current = Take()
-var opened_at = Clock.monotonic()
 
 // The time of the latest frame, up to which a held note is drawn.
 var drawn_at = 0
@@ -25,54 +26,69 @@ pub live is_recording = not @current.is_empty()
 pub live recorded = timeline.cues(@current.notes(@drawn_at), 0)
 
 // A pointer that slides to another key lets go of the one that it had.
-pub fn press(grip: Grip, pitch: Pitch) {
+pub fn press(grip: Grip, pitch: Pitch, at: F64) {
   if @grips.get(grip) == pitch { return }
-  release(grip)
+  release(grip, at)
   was_down = @held.has(pitch)
   @grips[grip] = pitch
+  @current.press(grip, pitch, millis(at))
   if was_down { return }
 
-  // The time is noted first, since the speaker takes a moment to start for its first note.
-  @current.press(pitch, now())
   wait_for_pause.stop()
   mirror.forget()
   Speaker.press(pitch)
 }
 
-pub fn release(grip: Grip) {
+pub fn release(grip: Grip, at: F64) {
   pitch = @grips.swap_remove(grip) else return
+  @current.release(grip, millis(at), settings.pause)
   if @held.has(pitch) { return }
   Speaker.release(pitch)
-  @current.release(pitch, now())
   if @grips.is_empty() and @is_recording { wait_for_pause() }
 }
 
-pub fn release_all() {
-  for grip in @grips.keys() { release(grip) }
+pub fn release_all(at: F64) {
+  for grip in @grips.keys() { release(grip, at) }
 }
 
-fn now() -> Int { (Clock.monotonic() - @opened_at).ms() }
+// This is the clock that stamps events.
+fn now() -> F64 { window.performance.now() }
+
+fn millis(time: F64) -> Int {
+  time.round().to_int() else panic("a time stamp is a finite number")
+}
 
 action wait_for_pause() {
   restart if running
 
   pause = settings.pause
-  await sleep(Duration.from_ms(pause))
+  await sleep(Duration.from_ms(pause - catch_up))
+  await let_keys_catch_up()
   (notes, number) = end_phrase()
   mirror.answer(notes, number, pause)
 }
 
-pub fn replay(phrase: Phrase) {
+// After a stall, a timer may run before the keys that she pressed during it. So a pause ends with a
+// wait in which the page wasn't held up.
+fn let_keys_catch_up() {
+  loop {
+    began = now()
+    await sleep(Duration.from_ms(catch_up))
+    if millis(now() - began) < 2 * catch_up { return }
+  }
+}
+
+pub fn replay(phrase: Phrase, at: F64) {
   // Keeping her own phrase may change this one's number, but not its place.
   place = library.phrases.find_where(it => it.number == phrase.number) else return
-  release_all()
+  release_all(at)
   cut_phrase_short()
   mirror.replay(library.phrases[place])
 }
 
-pub fn hear_again() {
+pub fn hear_again(at: F64) {
   if not mirror.can_repeat { return }
-  release_all()
+  release_all(at)
   cut_phrase_short()
   mirror.repeat()
 }
@@ -85,25 +101,29 @@ fn cut_phrase_short() {
 
 // Whatever she's in the middle of playing is neither kept nor answered.
 pub fn drop_phrase() {
-  release_all()
+  release_all(now())
   wait_for_pause.stop()
   @current = Take()
 }
 
-// Returns the phrase's notes, and its number if it's kept. A lone note or chord has no next step
-// for the mirror to borrow, so that's answered but not kept.
+// Returns the last phrase's notes, and its number if it's kept. A lone note or chord has no next
+// step for the mirror to borrow, so that's answered but not kept.
 fn end_phrase() -> (List<Note>, Int?) {
-  notes = @current.notes(now())
+  phrases = @current.phrases(millis(now()))
   @current = Take()
-  number: Int? = if steps_of(notes).size > 1 { library.keep(notes) } else { none }
-  (notes, number)
+  var number: Int? = none
+  for notes in phrases {
+    number = if steps_of(notes).size > 1 { library.keep(notes) } else { none }
+  }
+
+  (phrases.last() else [], number)
 }
 
 task grow_held_notes {
   run while not @grips.is_empty()
 
   loop {
-    @drawn_at = now()
+    @drawn_at = millis(now())
     _ = await Window.next_frame()
   }
 }
@@ -112,7 +132,7 @@ task grow_held_notes {
 task release_on_leaving {
   loop {
     await Window.wait_for(["blur"])
-    release_all()
+    release_all(now())
   }
 }
 

@@ -21,7 +21,7 @@ pub view Status() {
       disabled={not mirror.can_repeat}
       data-tip="Hear a reply again"
       data-tip-keys="Backspace"
-      on.click={session.hear_again()}
+      on.click={session.hear_again(event.time_stamp)}
     >
       "Again"
     </button>

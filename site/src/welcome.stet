@@ -9,9 +9,9 @@ import ./session
 pub live is_inviting =
   library.phrases.is_empty() and not session.is_recording and mirror.latest is none
 
-fn demonstrate() {
+fn demonstrate(at: F64) {
   for notes in samples.all { _ = library.keep(notes) }
-  session.replay(library.phrases.last() else return)
+  session.replay(library.phrases.last() else return, at)
 }
 
 pub view Invitation() {
@@ -20,7 +20,7 @@ pub view Invitation() {
     <p>
       "Tap the keys, or type their letters. When you pause, the mirror carries on in your style, and shows which of your phrases it borrowed."
     </p>
-    <button on.click={demonstrate()}>
+    <button on.click={demonstrate(event.time_stamp)}>
       <Icon name={icons.play}/>"Show me, with four sample phrases"
     </button>
   </div>

@@ -14,6 +14,7 @@ function openBooth({ saved, seconds, rate, hasEcho, isStereo }) {
   const timers = new Map();
   const realTimeout = setTimeout.bind(window);
   performance.now = () => now;
+  Object.defineProperty(Event.prototype, "timeStamp", { get: () => now });
   window.setTimeout = (run, delay = 0, ...values) => {
     timers.set(++lastTimer, { due: now + delay, run: () => run(...values) });
     return lastTimer;
