@@ -163,6 +163,14 @@ class Studio:
 
 
 class QuietHandler(http.server.SimpleHTTPRequestHandler):
+    def do_GET(self):
+        if self.path != "/elsewhere":
+            return super().do_GET()
+        self.send_response(200)
+        self.send_header("Content-Type", "text/html")
+        self.end_headers()
+        self.wfile.write(b"<title>Another page</title>")
+
     def log_message(self, *_):
         pass
 

@@ -99,6 +99,23 @@ class Visit:
         script = f"for (const end = performance.now() + {length}; performance.now() < end;);"
         self.studio.post("Runtime.evaluate", expression=script)
 
+    def leave(self):
+        """Goes to another page in this tab."""
+        self.studio.evaluate("window.hasLeft = true")
+        self.studio.send("Page.navigate", url=f"{self.studio.address}elsewhere")
+
+    def come_back(self):
+        history = self.studio.send("Page.getNavigationHistory")
+        self.studio.send("Page.navigateToHistoryEntry", entryId=history["entries"][-2]["id"])
+        self.studio.receive(lambda it: it.get("params", {}).get("frame", {}).get("url") == self.studio.address)
+        assert self.read("'hasLeft' in window"), "the browser loaded the page afresh"
+
+    def freeze(self):
+        self.studio.send("Page.setWebLifecycleState", state="frozen")
+
+    def thaw(self):
+        self.studio.send("Page.setWebLifecycleState", state="active")
+
     def saved(self):
         """Each kept phrase, as (pitch, gap, hold) for each note."""
         memory = self.read("JSON.parse(localStorage['stet-account/:unsent/phrases'] ?? '{}')")

@@ -1,0 +1,36 @@
+#!/usr/bin/env -S python3 -B
+"""Leaves the built page and comes back to it, on the real clock. Times are in milliseconds."""
+import unittest
+
+from studio.visit import A4, B4, C4, C5, D4, E4, F4, G4, VisitCase, moves, tune
+
+SCALE = [C4, D4, E4, F4, G4, A4, B4, C5]
+
+
+class Leaving(VisitCase):
+    def assert_carries_on(self, visit, call, absence):
+        """The absence is timed from the first note of the reply, which climbs the scale."""
+        earlier = len(visit.tones())
+        visit.perform(call)
+        visit.wait_for(lambda: D4 in visit.pitches()[earlier:])
+        visit.perform(absence)
+        visit.wait_for_caption("The mirror borrowed")
+        pitches, starts = zip(*(tone for tone in visit.tones()[earlier:] if tone[0] != C4))
+        self.assertEqual(list(pitches), SCALE[1:])
+        gaps = [round(later - start) for start, later in zip(starts, starts[1:])]
+        self.assertGreaterEqual(min(gaps), 280, gaps)
+
+    def test_a_reply_or_a_repeat_carries_on_in_order_after_going_back(self):
+        visit = self.visit(tune(*SCALE))
+        call, again = moves(tune(C4)), [(0, "key", "down", "Backspace"), (0, "key", "up", "Backspace")]
+        for start, at in [(call, 380), (call, 530), (call, 580), (call, 730), (again, 530)]:
+            with self.subTest(at=at, is_repeat=start is again):
+                self.assert_carries_on(visit, start, [(at, "leave"), (at + 1000, "come_back")])
+
+    def test_a_reply_carries_on_in_order_after_the_tab_was_frozen(self):
+        visit = self.visit(tune(*SCALE))
+        self.assert_carries_on(visit, moves(tune(C4)), [(530, "freeze"), (2530, "thaw")])
+
+
+if __name__ == "__main__":
+    unittest.main()
