@@ -3,6 +3,7 @@
 import itertools
 import math
 import os
+import random
 import unittest
 
 from studio import open_studio
@@ -93,6 +94,22 @@ class Sound(unittest.TestCase):
                 extra = sorted(b - a - gap for a, b, gap in zip(onsets, onsets[1:], gaps))
                 self.assertTrue(all(abs(it) <= 15 for it in extra[:-1]), extra)
                 self.assertTrue(-15 <= extra[-1] <= length, extra)
+
+    def test_no_gap_is_cut_short_whichever_clock_stops_and_whenever(self):
+        for seed, kind in enumerate(["stall", "sleep", "freeze", "hiccup"] * 4):
+            with self.subTest(seed=seed, kind=kind):
+                draw = random.Random(seed)
+                pitches, gaps = draw.sample(range(61, 78), 4), [draw.randrange(500, 900) for _ in range(3)]
+                phrase = LEAD_IN + [(pitch, gap, 200) for pitch, gap in zip(pitches, [300] + gaps)]
+                stops = [(REPLY_START + draw.randrange(sum(gaps)), kind, draw.choice([40, 300, 1000])) for _ in range(2)]
+                recording = self.studio.record(7, CALL + stops, [phrase])
+                onsets = recording.onsets(AUDIBLE)[1:]
+                self.assertEqual(len(onsets), len(pitches))
+                for start, pitch in zip(onsets, pitches):
+                    self.assertAlmostEqual(recording.frequency(start + 60) / HERTZ[pitch - 60], 1, delta=0.01)
+                extra = [later - start - gap for start, later, gap in zip(onsets, onsets[1:], gaps)]
+                self.assertGreaterEqual(min(extra), -10, extra)
+                self.assertLessEqual(sum(extra), sum(length for _, _, length in stops) + 10, extra)
 
     def test_a_reply_that_is_left_alone_sounds_on(self):
         recording = self.studio.record(4, CALL, [PILE])

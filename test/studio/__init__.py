@@ -135,6 +135,8 @@ class Studio:
 
         A step is (time, "down", a key's code), (time, "up", its code) or (time, "click", a label).
         With (time, "stall", a length), the sound card carries on but the page's timers don't.
+        With "sleep" both stop, and with "freeze" the page is told so. With "hiccup" only the sound
+        card stops. Those three take up none of the recording's time.
         The hall's echo is left out unless it's asked for, so that silence can be measured.
         In stereo, each sample is that of the louder side, which only suits measuring peaks.
         """
@@ -152,8 +154,8 @@ class Studio:
                 self.evaluate(f"booth.runUntil({time})")
                 if kind == "click":
                     self.evaluate(f"document.querySelector('[aria-label=\"{target}\"]').click()")
-                elif kind == "stall":
-                    self.evaluate(f"booth.stall({target})")
+                elif kind in ("stall", "sleep", "freeze", "hiccup"):
+                    self.evaluate(f"booth.{kind}({target})")
                 else:
                     self.move_key(kind, target)
             return Recording(array.array("f", base64.b64decode(self.evaluate("booth.finish()"))))

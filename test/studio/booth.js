@@ -10,16 +10,17 @@ function openBooth({ saved, seconds, rate, hasEcho, isStereo }) {
   window.AudioContext = function () { return audio; };
   if (!hasEcho) window.ConvolverNode = function () { return new GainNode(audio, { gain: 0 }); };
 
-  let now = 0, lastTimer = 0;
+  // The page's clock gets ahead of the recording's while the sound card stands still.
+  let now = 0, ahead = 0, lastTimer = 0;
   const timers = new Map();
   const realTimeout = setTimeout.bind(window);
-  performance.now = () => now;
-  Object.defineProperty(Event.prototype, "timeStamp", { get: () => now });
+  performance.now = () => now + ahead;
+  Object.defineProperty(Event.prototype, "timeStamp", { get: performance.now });
   window.setTimeout = (run, delay = 0, ...values) => {
-    timers.set(++lastTimer, { due: now + delay, run: () => run(...values) });
+    timers.set(++lastTimer, { due: now + ahead + delay, run: () => run(...values) });
     return lastTimer;
   };
-  window.requestAnimationFrame = (run) => setTimeout(() => run(now), 100);
+  window.requestAnimationFrame = (run) => setTimeout(() => run(now + ahead), 100);
   window.clearTimeout = window.cancelAnimationFrame = (timer) => timers.delete(timer);
 
   // Sound is made in blocks of 128 samples, and can only be paused between them.
@@ -33,19 +34,39 @@ function openBooth({ saved, seconds, rate, hasEcho, isStereo }) {
     now = time;
   }
 
+  function runTimers() {
+    for (const [id, timer] of [...timers]) {
+      if (timer.due <= now + ahead && timers.delete(id)) timer.run();
+    }
+  }
+
   async function runUntil(end) {
     do {
       await new Promise(realTimeout);
-      const next = Math.min(end, ...[...timers.values()].map((timer) => timer.due));
+      const next = Math.min(end, ...[...timers.values()].map((timer) => timer.due - ahead));
       await renderUntil(Math.ceil(next / block) * block);
-      for (const [id, timer] of [...timers]) {
-        if (timer.due <= now && timers.delete(id)) timer.run();
-      }
+      runTimers();
     } while (now < end);
     await new Promise(realTimeout);
   }
 
   const stall = (length) => renderUntil(Math.ceil((now + length) / block) * block);
+
+  function sleep(length) { ahead += length; }
+
+  function freeze(length) {
+    document.dispatchEvent(new Event("freeze"));
+    sleep(length);
+    document.dispatchEvent(new Event("resume"));
+  }
+
+  async function hiccup(length) {
+    for (let waited = 0; waited < length; waited += 20) {
+      sleep(20);
+      runTimers();
+      await new Promise(realTimeout);
+    }
+  }
 
   // Returns the samples as 32-bit floats, in base64.
   async function finish() {
@@ -58,5 +79,5 @@ function openBooth({ saved, seconds, rate, hasEcho, isStereo }) {
     return btoa(Array.from(bytes, (byte) => String.fromCharCode(byte)).join(""));
   }
 
-  window.booth = { runUntil, stall, finish };
+  window.booth = { runUntil, stall, sleep, freeze, hiccup, finish };
 }
