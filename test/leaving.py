@@ -31,6 +31,15 @@ class Leaving(VisitCase):
         visit = self.visit(tune(*SCALE))
         self.assert_carries_on(visit, moves(tune(C4)), [(530, "freeze"), (2530, "thaw")])
 
+    def test_the_picture_waits_with_the_sound(self):
+        visit = self.visit([(C4, 0, 200), (D4, 300, 200), (E4, 2500, 1000)])
+        visit.perform(moves(tune(C4)))
+        visit.wait_for(lambda: D4 in visit.pitches())
+        visit.perform([(100, "leave"), (2600, "come_back")])
+        visit.wait_for_caption("The mirror borrowed")
+        self.assertEqual(visit.pitches(), [C4, D4, E4])
+        self.assertGreater(visit.read("audio.currentTime * 1000"), visit.tones()[-1][1])
+
 
 if __name__ == "__main__":
     unittest.main()

@@ -111,6 +111,16 @@ class Sound(unittest.TestCase):
                 self.assertGreaterEqual(min(extra), -10, extra)
                 self.assertLessEqual(sum(extra), sum(length for _, _, length in stops) + 10, extra)
 
+    def test_a_reply_can_be_silenced_to_its_end_after_the_sound_card_stood_still(self):
+        phrase = LEAD_IN + [(64, 300, 200), (67, 1000, 200), (71, 600, 2000)]
+        cut, erase = REPLY_START + 2800, ("click", "Erase phrase 1")
+        for kind, step in [("freeze", ("down", "Escape")), ("sleep", erase), ("hiccup", erase)]:
+            with self.subTest(kind=kind, step=step):
+                stops = [(REPLY_START + 100, kind, 3000), (REPLY_START + 1100, kind, 3000)]
+                recording = self.studio.record(5, CALL + stops + [(cut, *step)], [phrase])
+                self.assertGreater(recording.peak(cut - 30, cut), AUDIBLE)
+                self.assertLess(recording.peak(cut + 150, 5000), SILENT)
+
     def test_a_reply_that_is_left_alone_sounds_on(self):
         recording = self.studio.record(4, CALL, [PILE])
         self.assertGreater(recording.peak(CUT + 150, CUT + 200), AUDIBLE)

@@ -27,7 +27,7 @@ claim before memory.Memory.erase(_, _) { mirror.forget called }
 
 // All that's played is an exchange that has just been composed, or the very notes of a remembered
 // reply without its call.
-claim before mirror.sound(cues, voice) {
+claim before mirror.sound(cues, voice, _) {
   (any mirror.prepare returned composed { cues == composed.call or cues == composed.answer })
     or any history.History.recall returned some(recalled) {
       voice == :mirror and cues == recalled.answer

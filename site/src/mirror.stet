@@ -1,4 +1,5 @@
 // What the mirror is playing, and what it has played.
+import browser
 import ./exchange { Exchange }
 import ./history { History }
 import ./library
@@ -24,6 +25,7 @@ pub var picked = List<Int>()
 // How far the latest exchange has got, in milliseconds since its call began.
 pub var playhead = 0
 var began_at = Clock.monotonic()
+var frozen_at = Clock.monotonic()
 
 var remembered = History()
 
@@ -79,7 +81,8 @@ fn prepare(call: [Note], number: Int?, pause: Int) -> Exchange {
 pub fn interrupt() {
   claim if old perform.running { Speaker.hush called }
 
-  if perform.running {
+  // A sound card that has stood still may be behind the mirror.
+  if perform.running or Speaker.is_playing() {
     perform.stop()
     Speaker.hush()
   }
@@ -117,9 +120,14 @@ action perform(exchange: Exchange, from: Int, ago: Int? = none) {
   @picked.clear()
   @playhead = from
   @began_at = Clock.monotonic() - Duration.from_ms(from)
-  if from < exchange.answer_start { await sound(exchange.call, :player) }
+  var last_start = from
+  if from < exchange.answer_start {
+    await sound(exchange.call, :player, from)
+    last_start = exchange.call.last()?.start else from
+  }
+
   if ago is none { remember(exchange) }
-  await sound(exchange.answer, :mirror)
+  await sound(exchange.answer, :mirror, last_start)
   await wait_until(exchange.end)
   @playhead = exchange.end
 }
@@ -132,24 +140,27 @@ action remember(exchange: Exchange) {
   @remembered.add(exchange, library.phrases)
 }
 
-fn sound(cues: List<Cue>, voice: Voice) {
+// The first cue's gap is counted from `after`.
+fn sound(cues: List<Cue>, voice: Voice, after: Int) {
   // The speaker gets each cue once, in order, and nothing else.
-  claim before Speaker.play(heard_as, pitch, _, hold) {
+  claim before Speaker.play(heard_as, pitch, _, gap, hold) {
     heard_as == voice
       and cues.get(Speaker.play.calls.size) is some(cue)
       and pitch == cue.pitch
+      and gap == cue.start - (cues.get(Speaker.play.calls.size - 1)?.start else after)
       and hold == cue.end - cue.start
   }
 
   claim if succeeds { Speaker.play.calls.size == cues.size }
 
-  for cue in cues {
+  for i, cue in cues {
     await wait_until(cue.start - lookahead)
-    Speaker.play(voice, cue.pitch, delay_until(cue.start), cue.end - cue.start)
+    gap = cue.start - if i == 0 { after } else { cues[i - 1].start }
+    Speaker.play(voice, cue.pitch, delay_until(cue.start), gap, cue.end - cue.start)
   }
 }
 
-// If the page was frozen or busy when that time came, all that's left is put off by as much.
+// If the page was busy when that time came, all that's left is put off by as much.
 // Otherwise the notes that it had missed would sound at once.
 fn delay_until(time: Int) -> Int {
   left = time - elapsed()
@@ -159,8 +170,14 @@ fn delay_until(time: Int) -> Int {
 }
 
 fn wait_until(time: Int) {
-  left = time - elapsed()
-  if left > 0 { await sleep(Duration.from_ms(left)) }
+  while elapsed() < time { await sleep(Duration.from_ms(time - elapsed())) }
+}
+
+// The sound stands still while the page is frozen, as it is once she has gone to another. So does
+// the mirror, or its hands would get ahead of its notes.
+task stand_still_while_frozen {
+  document.on("freeze", _ => @frozen_at = Clock.monotonic())
+  document.on("resume", _ => @began_at += Clock.monotonic() - @frozen_at)
 }
 
 task move_playhead {

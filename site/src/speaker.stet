@@ -8,8 +8,12 @@ pub port Speaker {
   press(pitch: Pitch)
   release(pitch: Pitch)
 
-  // Plays a whole note, which begins after `delay`. Both times are in milliseconds.
-  play(voice: Voice, pitch: Pitch, delay: Int, hold: Int)
+  // Plays a whole note. It begins after `delay`, or `gap` after the note before it began, whichever
+  // is later. Those differ once the sound has stood still. All three times are in milliseconds.
+  play(voice: Voice, pitch: Pitch, delay: Int, gap: Int, hold: Int)
+
+  // Whether a note that `play` was given has yet to end.
+  is_playing() -> Bool
 
   // Silences everything that `play` was given, even if it has yet to begin.
   hush()

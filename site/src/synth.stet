@@ -36,10 +36,11 @@ pub Synth is Speaker {
   fn press(self, pitch: Pitch) { hold_down(pitch) }
   fn release(self, pitch: Pitch) { let_go(pitch) }
 
-  fn play(self, voice: Voice, pitch: Pitch, delay: Int, hold: Int) {
-    schedule(voice, pitch, delay, hold)
+  fn play(self, voice: Voice, pitch: Pitch, delay: Int, gap: Int, hold: Int) {
+    schedule(voice, pitch, delay, gap, hold)
   }
 
+  fn is_playing(self) -> Bool { has_notes_left() }
   fn hush(self) { cut_scheduled() }
 }
 
@@ -56,14 +57,19 @@ fn let_go(pitch: Pitch) {
   tone.damp(max(room.context.current_time, tone.start + shortest_seconds))
 }
 
-fn schedule(voice: Voice, pitch: Pitch, delay: Int, hold: Int) {
+fn schedule(voice: Voice, pitch: Pitch, delay: Int, gap: Int, hold: Int) {
   room = open_room() else return
   now = room.context.current_time
-  tone = room.strike(voice, pitch, now + F64(delay) / 1000.0)
+  soonest = @scheduled.last().map(it => it.tone.start + F64(gap) / 1000.0) else now
+  tone = room.strike(voice, pitch, max(now + F64(delay) / 1000.0, soonest))
   end = tone.start + max(F64(hold) / 1000.0, shortest_seconds)
   tone.damp(end)
   @scheduled.retain(it => it.end + tail_seconds > now)
   @scheduled.push(Scheduled { tone, end })
+}
+
+fn has_notes_left() -> Bool {
+  @scheduled.any(it => it.end > it.tone.damper.context.current_time)
 }
 
 fn cut_scheduled() {

@@ -15,6 +15,7 @@ SPY = """
 window.waves = [];
 const start = OscillatorNode.prototype.start;
 OscillatorNode.prototype.start = function (time) {
+  window.audio = this.context;
   waves.push([this.frequency.value, time * 1000]);
   start.call(this, time);
 };
