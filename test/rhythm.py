@@ -46,13 +46,24 @@ class Rhythm(VisitCase):
         self.assert_saved(visit, [(C4, 0, 100)] + [(it, 50, 100) for it in (C5, D4, B4, E4, A4, F4)])
 
     def test_a_key_that_is_let_go_for_her_is_held_until_she_asked(self):
-        for ending in [("key", "down", "Backspace"), ("key", "down", "Meta"), ("click", ".again"), ("click", ".listen")]:
+        keys = [("key", "down", code) for code in ("Escape", "Backspace", "Meta")]
+        for ending in [*keys, ("click", ".again"), ("click", ".listen")]:
             with self.subTest(ending):
                 visit = self.visit(tune(C4, D4))
                 visit.perform(moves(tune(C4)))
                 visit.wait_for_caption("The mirror borrowed")
                 visit.perform(moves(tune(G4)) + [(300, "key", "down", A4), (350, "busy", 400), (500, *ending)])
                 self.assert_saved(visit, tune(C4, D4), tune(G4, A4))
+
+    def test_escape_calls_off_a_reply_though_the_page_is_busy(self):
+        # The first stall begins before the phrase does, and the second outlasts the pause.
+        for stall in [(0, "busy", 1000), (600, "busy", 1500)]:
+            with self.subTest(stall):
+                visit = self.visit(tune(C4, D4, E4, F4))
+                visit.perform(moves(tune(C4, D4), start=20) + [stall, (820, "key", "down", "Escape")])
+                self.assert_saved(visit, tune(C4, D4, E4, F4), tune(C4, D4))
+                time.sleep(1.5)
+                self.assertEqual(visit.pitches(), [C4, D4])
 
 
 if __name__ == "__main__":

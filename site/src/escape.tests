@@ -45,3 +45,52 @@ test "Escape lets go of a key that she's holding, which isn't struck again" {
   wait(5s)
   expect Speaker.heard == ["press C4", "release C4", "press D4", "release D4"]
 }
+
+// She plays C4 and D4 until 500 ms. The reply, E4 F4, then runs from 1,700 to 2,200.
+test "one Escape, at any moment and in any dialog, keeps her phrase and ends all sound" {
+  set_time_limit(120s)
+  tab = open_with(["CDEF"])
+  tab.set_frame_rate(4)
+  moment = each(400, 500, 1000, 1650, 1699, 1700, 1950)
+  showing = each("nothing", "dialog", "question")
+  play(tab, "C")
+  wait(100ms)
+  tab.key_down("s")
+  wait(100ms)
+  if moment >= 500 {
+    wait(100ms)
+    tab.key_up("s")
+    wait(Duration.from_ms(moment - 500))
+  }
+
+  match showing {
+    "dialog" => tab.click("How it works")
+    "question" => for button in [css("header button", showing: "phrase"), "Erase all"] {
+      tab.click(button)
+    }
+    else => {}
+  }
+
+  dialogs = tab.count(css("dialog"))
+  tab.press("escape")
+  Speaker.clear()
+  expect notes_of(tab, 2) == "C4 D4" and tab.count(css(".key.down")) == 0
+  wait(5s)
+  expect Speaker.heard == [] and shelved(tab) == "1 2"
+
+  // It takes another to close a dialog.
+  expect tab.count(css("dialog")) == dialogs
+  tab.press("escape")
+  expect tab.count(css("dialog")) == max(dialogs - 1, 0)
+}
+
+test "Escape calls off a reply while a tooltip is showing" {
+  tab = open_with(["CDEF"])
+  play(tab, "CD")
+  tab.hover("How it works")
+  wait(400ms)
+  expect tab.is_visible(role(:tooltip))
+  tab.press("escape")
+  wait(5s)
+  expect Speaker.reply() == "" and shelved(tab) == "1 2"
+}
