@@ -113,8 +113,8 @@ class Sound(unittest.TestCase):
 
     def test_a_reply_can_be_silenced_to_its_end_after_the_sound_card_stood_still(self):
         phrase = LEAD_IN + [(64, 300, 200), (67, 1000, 200), (71, 600, 2000)]
-        cut, erase = REPLY_START + 2800, ("click", "Erase phrase 1")
-        for kind, step in [("freeze", ("down", "Escape")), ("sleep", erase), ("hiccup", erase)]:
+        cut, ways = REPLY_START + 2800, [("down", "Escape"), ("click", "Erase phrase 1")]
+        for kind, step in itertools.product(("freeze", "sleep", "hiccup"), ways):
             with self.subTest(kind=kind, step=step):
                 stops = [(REPLY_START + 100, kind, 3000), (REPLY_START + 1100, kind, 3000)]
                 recording = self.studio.record(5, CALL + stops + [(cut, *step)], [phrase])

@@ -4,6 +4,7 @@ import widgets/shortcuts
 import ./keys { Key }
 import ./library
 import ./matching
+import ./mirror
 import ./notes { Pitch, pitch_name }
 import ./session
 
@@ -25,6 +26,23 @@ fn note_original(event: KeyboardEvent) {
 }
 
 fn time_of(event: KeyEvent) -> F64 { @original?.time_stamp else event.time_stamp }
+
+// A key handler wouldn't do, since a tooltip or a dialog takes Escape before that hears it.
+task listen_for_escape {
+  window.on_keydown(event => interrupt_on_escape(event), capture: true)
+}
+
+fn interrupt_on_escape(event: KeyboardEvent) {
+  if event.key != "Escape" or event.ctrl_key or event.alt_key or event.meta_key { return }
+
+  // If there's something to stop, it takes another press to close a dialog.
+  if session.is_recording or mirror.is_playing {
+    event.prevent_default()
+    event.stop_propagation()
+  }
+
+  session.interrupt(event.time_stamp)
+}
 
 pub fn key_down(event: KeyEvent) {
   // A Mac reports no key as let go while Command is down.

@@ -188,11 +188,3 @@ task move_playhead {
     @playhead = elapsed()
   }
 }
-
-// A key handler wouldn't do, since a tooltip or a dialog takes Escape before that hears it.
-task stop_on_escape {
-  run while perform.running
-
-  await Window.wait_for_key("Escape")
-  interrupt()
-}

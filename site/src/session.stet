@@ -93,6 +93,12 @@ pub fn hear_again(at: F64) {
   mirror.repeat()
 }
 
+pub fn interrupt(at: F64) {
+  release_all(at)
+  cut_phrase_short()
+  mirror.interrupt()
+}
+
 // Whatever she's in the middle of playing is kept, though it gets no reply.
 fn cut_phrase_short() {
   wait_for_pause.stop()
