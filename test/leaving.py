@@ -40,6 +40,19 @@ class Leaving(VisitCase):
         self.assertEqual(visit.pitches(), [C4, D4, E4])
         self.assertGreater(visit.read("audio.currentTime * 1000"), visit.tones()[-1][1])
 
+    def test_a_key_that_is_held_as_she_leaves_is_let_go(self):
+        for grip in ("key", "mouse", "finger"):
+            with self.subTest(grip):
+                visit = self.visit(tune(C4, D4, E4, F4))
+                visit.perform([(0, grip, "down", A4), (500, "leave"), (800, grip, "up", A4), (1100, "come_back")])
+                visit.perform([(100, "hover", B4)])
+                self.assertEqual(visit.keys_down(), [0, 0])
+                visit.perform(moves(tune(C4, D4)))
+                self.assert_saved(visit, tune(C4, D4, E4, F4), tune(C4, D4))
+                visit.wait_for_caption("The mirror borrowed")
+                visit.perform(moves(tune(A4), grip))
+                self.assertEqual(visit.pitches(), [A4, C4, D4, E4, F4, A4])
+
 
 if __name__ == "__main__":
     unittest.main()

@@ -13,10 +13,16 @@ CODES = dict(zip((C4, D4, E4, F4, G4, A4, B4, C5, D5), (f"Key{it}" for it in "AS
 # Notes each tone that's given to Web Audio. A tone is two waves, of which the first has its pitch.
 SPY = """
 window.waves = [];
-const start = OscillatorNode.prototype.start;
+window.endless = new Set();
+const { start, stop } = OscillatorNode.prototype;
+OscillatorNode.prototype.stop = function (time) {
+  endless.delete(this);
+  stop.call(this, time);
+};
 OscillatorNode.prototype.start = function (time) {
   window.audio = this.context;
   waves.push([this.frequency.value, time * 1000]);
+  endless.add(this);
   start.call(this, time);
 };
 """
@@ -100,6 +106,9 @@ class Visit:
         script = f"for (const end = performance.now() + {length}; performance.now() < end;);"
         self.studio.post("Runtime.evaluate", expression=script)
 
+    def hover(self, pitch):
+        self.studio.post("Input.dispatchMouseEvent", type="mouseMoved", timestamp=self.stamp, **self.points[pitch])
+
     def leave(self):
         """Goes to another page in this tab."""
         self.studio.evaluate("window.hasLeft = true")
@@ -132,6 +141,10 @@ class Visit:
 
     def pitches(self):
         return [pitch for pitch, _ in self.tones()]
+
+    def keys_down(self):
+        """How many keys are drawn as down, and how many are sounding with no end set."""
+        return self.read("[document.querySelectorAll('.key.down').length, endless.size / 2]")
 
     def caption(self):
         return self.read("document.querySelector('.caption').textContent")
