@@ -1,5 +1,6 @@
 #!/usr/bin/env -S python3 -B
 """Leaves the built page and comes back to it, on the real clock. Times are in milliseconds."""
+import itertools
 import unittest
 
 from studio.visit import A4, B4, C4, C5, D4, E4, F4, G4, VisitCase, moves, tune
@@ -44,14 +45,37 @@ class Leaving(VisitCase):
         for grip in ("key", "mouse", "finger"):
             with self.subTest(grip):
                 visit = self.visit(tune(C4, D4, E4, F4))
-                visit.perform([(0, grip, "down", A4), (500, "leave"), (800, grip, "up", A4), (1100, "come_back")])
-                visit.perform([(100, "hover", B4)])
+                visit.perform([(0, grip, "down", A4)])
+                visit.wait_for(lambda: visit.keys_down() == [1, 1])
+                visit.perform([(200, "leave"), (500, grip, "up", A4), (800, "come_back")])
+                visit.perform([(100, "hover", B4), (200, "wait")])
                 self.assertEqual(visit.keys_down(), [0, 0])
                 visit.perform(moves(tune(C4, D4)))
                 self.assert_saved(visit, tune(C4, D4, E4, F4), tune(C4, D4))
                 visit.wait_for_caption("The mirror borrowed")
-                visit.perform(moves(tune(A4), grip))
+                visit.perform([(0, grip, "down", A4)])
+                visit.wait_for(lambda: visit.keys_down() == [1, 1])
                 self.assertEqual(visit.pitches(), [A4, C4, D4, E4, F4, A4])
+
+    def test_any_sign_of_her_leaving_lets_go_of_any_grip(self):
+        visit = self.visit()
+        for sign, grip in itertools.product(("blur", "visibilitychange", "pagehide"), ("key", "mouse", "finger")):
+            with self.subTest(sign=sign, grip=grip):
+                earlier = visit.pitches()
+                visit.perform([(0, grip, "down", A4)])
+                visit.wait_for(lambda: visit.keys_down() == [1, 1])
+                slides = {"key": [], "mouse": [(50, "mouse", "move", B4)], "finger": [(50, "finger", "move", B4, A4)]}
+                visit.perform([(0, "tell", sign), *slides[grip], (150, "wait")])
+                seen = visit.keys_down(), visit.pitches()
+                visit.perform([(0, grip, "up", A4), (50, "key", "down", "Escape"), (150, "wait")])
+                self.assertEqual(seen, ([0, 0], earlier + [A4]))
+
+    def test_a_key_comes_up_with_the_main_button_though_another_is_down(self):
+        visit = self.visit()
+        for kind, button, buttons in [("Pressed", "left", 1), ("Pressed", "right", 3), ("Released", "left", 2)]:
+            self.studio.send(
+                "Input.dispatchMouseEvent", type=f"mouse{kind}", button=button, buttons=buttons, **visit.points[A4])
+            self.assertEqual(visit.keys_down(), [buttons & 1] * 2)
 
 
 if __name__ == "__main__":

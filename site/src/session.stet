@@ -101,6 +101,9 @@ pub fn interrupt(at: F64) {
 
 // Whatever she's in the middle of playing is kept, though it gets no reply.
 fn cut_phrase_short() {
+  // A key that stayed down would belong to no phrase, and would keep the next one from ending.
+  claim @grips.is_empty()
+
   wait_for_pause.stop()
   _ = end_phrase()
 }

@@ -102,12 +102,19 @@ class Visit:
                 "Input.dispatchMouseEvent", type=kind, button="left", clickCount=1, timestamp=self.stamp,
                 x=box["x"] + box["width"] / 2, y=box["y"] + box["height"] / 2)
 
+    def wait(self):
+        pass
+
     def busy(self, length):
         script = f"for (const end = performance.now() + {length}; performance.now() < end;);"
         self.studio.post("Runtime.evaluate", expression=script)
 
     def hover(self, pitch):
         self.studio.post("Input.dispatchMouseEvent", type="mouseMoved", timestamp=self.stamp, **self.points[pitch])
+
+    def tell(self, name):
+        """Sends the page this event of the window's, and none of those that often come with it."""
+        self.studio.evaluate(f"dispatchEvent(new Event('{name}'))")
 
     def leave(self):
         """Goes to another page in this tab."""
