@@ -60,10 +60,19 @@ pub fn key_down(event: KeyEvent) {
 
 pub fn key_up(event: KeyEvent) { session.release(:typed(event.code), time_of(event)) }
 
+fn whole_of(event: PointerEvent) -> browser.PointerEvent {
+  browser.event_of(event.handle)?.as<browser.PointerEvent>() else panic("it's a pointer's event")
+}
+
+// While another button is down, the browser reports that as a move.
+fn is_main_button_let_go(event: PointerEvent) -> Bool {
+  event.button == 0 and (whole_of(event).buttons & 1) == 0
+}
+
 // Each key that a pointer has been over since its last event, and when. A busy page gets a single
 // event for a whole slide.
 fn path_of(event: PointerEvent) -> List<(Pitch?, F64)> {
-  whole = browser.event_of(event.handle)?.as<browser.PointerEvent>() else panic("it's a pointer's")
+  whole = whole_of(event)
 
   // Not every browser has these, and none does without https.
   moves = whole.get_coalesced_events() catch _ { [] }
@@ -92,10 +101,10 @@ pub view Keyboard() {
     session.release(:pointer(event.id), event.time_stamp)
   }
 
-  // A button that's let go in another window may never be reported.
+  // A button that's let go in another window or page may never be reported.
   task forget_on_leaving {
     loop {
-      await Window.wait_for(["blur"])
+      await Window.wait_for(["blur", "visibilitychange", "pagehide"])
       @pointers_down.clear()
     }
   }
@@ -109,7 +118,7 @@ pub view Keyboard() {
       @pointers_down.add(event.id)
       follow(event)
     }
-    on.pointermove={follow(event)}
+    on.pointermove={if is_main_button_let_go(event) { lift(event) } else { follow(event) }}
     on.pointerup={lift(event)}
     on.pointercancel={lift(event)}
     on.contextmenu.prevent={}

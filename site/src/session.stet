@@ -25,6 +25,9 @@ pub live keys_down = @held + mirror.replayed_keys
 pub live is_recording = not @current.is_empty()
 pub live recorded = timeline.cues(@current.notes(@drawn_at), 0)
 
+// A key that outlasted its phrase would keep the next one from ending.
+tested claim @grips.is_empty() or not @current.is_empty()
+
 // A pointer that slides to another key lets go of the one that it had.
 pub fn press(grip: Grip, pitch: Pitch, at: F64) {
   if @grips.get(grip) == pitch { return }
@@ -81,29 +84,24 @@ fn let_keys_catch_up() {
 pub fn replay(phrase: Phrase, at: F64) {
   // Keeping her own phrase may change this one's number, but not its place.
   place = library.phrases.find_where(it => it.number == phrase.number) else return
-  release_all(at)
-  cut_phrase_short()
+  cut_phrase_short(at)
   mirror.replay(library.phrases[place])
 }
 
 pub fn hear_again(at: F64) {
   if not mirror.can_repeat { return }
-  release_all(at)
-  cut_phrase_short()
+  cut_phrase_short(at)
   mirror.repeat()
 }
 
 pub fn interrupt(at: F64) {
-  release_all(at)
-  cut_phrase_short()
+  cut_phrase_short(at)
   mirror.interrupt()
 }
 
 // Whatever she's in the middle of playing is kept, though it gets no reply.
-fn cut_phrase_short() {
-  // A key that stayed down would belong to no phrase, and would keep the next one from ending.
-  claim @grips.is_empty()
-
+fn cut_phrase_short(at: F64) {
+  release_all(at)
   wait_for_pause.stop()
   _ = end_phrase()
 }
@@ -145,10 +143,11 @@ task release_on_leaving {
   }
 }
 
-// A page that's hidden may be closed or discarded before her pause is over.
+// A page that's hidden may be closed or discarded before her pause is over. Going to another page
+// hides it with no blur.
 task keep_on_leaving {
   loop {
     await Window.wait_for(["visibilitychange", "pagehide"])
-    cut_phrase_short()
+    cut_phrase_short(now())
   }
 }
