@@ -80,6 +80,31 @@ test "Again keeps the phrase that she's in the middle of, and a reload forgets t
   expect shelved(tab) == "1 2 3" and tab.is_disabled("Again")
 }
 
+test "the mouse that Backspace let go of leaves the repeat alone, until it slides to another key" {
+  set_time_limit(120s)
+  tab = after_one_reply()
+  play(tab, "G")
+  wait(100ms)
+  tab.point_at(role(:img, "D4"), 20.0, 100.0)
+  tab.pointer_down()
+  wait(200ms)
+  Speaker.clear()
+  tab.press("backspace")
+  wait(100ms)
+  if each(true, false) {
+    tab.point_at(role(:img, "D4"), 21.0, 100.0)
+    tab.pointer_up()
+    wait(5s)
+    expect Speaker.heard == ["release D4", "mirror E4", "mirror F4"]
+  } else {
+    tab.point_at(role(:img, "E4"), 20.0, 100.0)
+    wait(5s)
+    expect Speaker.heard == ["release D4", "mirror E4", "hush", "press E4"]
+  }
+
+  expect shelved(tab) == "1 2 3" and notes_of(tab, 3) == "G4 D4"
+}
+
 test "each press during a repeat goes one further back, and round from the fifth" {
   tab = open_with_notes([60, 62, 65, 67, 69, 72].map(pitch => {
     timed([(pitch, 300, 200), (pitch + 1, 300, 2000)])
