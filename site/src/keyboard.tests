@@ -1,5 +1,6 @@
-import test_tabs { BrowserTab, css, open_tab, role }
+import test_tabs { BrowserTab, css, open_tab, role, wait }
 import ./listener { Listener }
+import ./player { open_with, play }
 import ./speaker { Speaker }
 
 with test_tabs, Speaker = Listener {}
@@ -92,4 +93,38 @@ test "whatever held a key when she left, it plays again only once she presses ag
   }
 
   expect Speaker.heard == ["press C4", "release C4", "press C4", "release C4"]
+}
+
+// Each point is a key and a place on it. The fourth is above the keyboard.
+const route: List<(Str, F64, F64)> = [
+  ("D4", 21.0, 100.0), ("D4", 30.0, 105.0), ("E4", 20.0, 100.0), ("E4", 40.0, -30.0),
+  ("E4", 40.0, 100.0), ("E4", 41.0, 100.0),
+]
+
+test "however often the page lets go for her, a pointer strikes just the keys that it comes onto" {
+  set_time_limit(120s)
+  tab = open_with(["CDEF"])
+  tab.set_frame_rate(4)
+  play(tab, "C")
+  wait(3s)
+  Speaker.clear()
+  is_finger = each(false, true)
+  way = each("backspace", "escape", "meta", "Again", "Play phrase 1")
+  if is_finger {
+    tab.finger_down(role(:img, "D4"), 20.0, 100.0)
+  } else {
+    tab.point_at(role(:img, "D4"), 20.0, 100.0)
+    tab.pointer_down()
+  }
+
+  for (name, x, y) in route {
+    if way is "backspace" | "escape" | "meta" { tab.press(way) } else { tab.press_in(way, "enter") }
+    if is_finger {
+      tab.finger_move(role(:img, name), x, y)
+    } else {
+      tab.point_at(role(:img, name), x, y)
+    }
+  }
+
+  expect Speaker.heard.filter(it => it.starts_with("press")) == ["press D4", "press E4", "press E4"]
 }
