@@ -84,11 +84,14 @@ fn path_of(event: PointerEvent) -> List<(Pitch?, F64)> {
 }
 
 pub view Keyboard() {
-  var pointers_down = Set<Int>()
+  // The key that each one is on, if any. It stays on that even if the page lets go of it for her.
+  var pointers_down = Map<Int, Pitch?>()
 
   fn follow(event: PointerEvent) {
     if not @pointers_down.has(event.id) { return }
     for (under, at) in path_of(event) {
+      if @pointers_down[event.id] == under { continue }
+      @pointers_down[event.id] = under
       match under {
         some(pitch) => session.press(:pointer(event.id), pitch, at)
         none => session.release(:pointer(event.id), at)
@@ -115,7 +118,7 @@ pub view Keyboard() {
     aria-label="Keyboard"
     on.pointerdown={
       if event.button != 0 { return }
-      @pointers_down.add(event.id)
+      @pointers_down[event.id] = none
       follow(event)
     }
     on.pointermove={if is_main_button_let_go(event) { lift(event) } else { follow(event) }}
