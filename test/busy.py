@@ -48,6 +48,13 @@ class Busy(VisitCase):
                 visit.perform(moves(rests, grip) + moves(tune(G4, A4), grip, 2700) + stalls)
                 self.assert_saved(visit, rests, tune(G4, A4))
 
+    def test_a_page_whose_timers_are_all_late_still_answers(self):
+        visit = self.visit(tune(C4, D4))
+        self.studio.evaluate("{ const real = setTimeout; setTimeout = (run, wait) => real(run, wait + 300) }")
+        visit.perform(moves(tune(C4)))
+        visit.wait_for(lambda: len(visit.pitches()) > 1)
+        self.assertEqual(visit.pitches(), [C4, D4])
+
 
 if __name__ == "__main__":
     unittest.main()

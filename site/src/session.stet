@@ -12,6 +12,10 @@ import ./timeline
 
 // A key that she pressed while the page was busy reaches it within this many milliseconds after.
 const catch_up = 100
+const most_catch_ups = 3
+
+// A timer may be this many milliseconds late on a page that isn't busy.
+const usual_lateness = 20
 
 var grips = Map<Grip, Pitch>()
 
@@ -72,12 +76,13 @@ action wait_for_pause() {
 }
 
 // After a stall, a timer may run before the keys that she pressed during it. So a pause ends with a
-// wait in which the page wasn't held up.
+// wait that wasn't held up. A browser may slow every timer, and then the mirror still has to
+// answer.
 fn let_keys_catch_up() {
-  loop {
+  for _ in 0..most_catch_ups {
     began = now()
     await sleep(Duration.from_ms(catch_up))
-    if millis(now() - began) < 2 * catch_up { return }
+    if millis(now() - began) <= catch_up + usual_lateness { return }
   }
 }
 
