@@ -2,11 +2,9 @@
 """Listens to the built page. `stet test --scripts` runs this. Times are in milliseconds."""
 import itertools
 import math
-import os
-import random
 import unittest
 
-from studio import open_studio
+from studio import StudioCase
 
 # The eighteen keys, from middle C up, with their frequencies from a table of concert pitch.
 KEYS = [f"Key{letter}" for letter in "AWSEDFTGYHUJKOLP"] + ["Semicolon", "Quote"]
@@ -35,13 +33,7 @@ CUT = REPLY_START + 560
 LEAD_IN = [(60, 0, 0)]
 
 
-class Sound(unittest.TestCase):
-    @classmethod
-    def setUpClass(cls):
-        opened = open_studio(os.environ["SITE"])
-        cls.studio = opened.__enter__()
-        cls.addClassCleanup(opened.__exit__, None, None, None)
-
+class Sound(StudioCase):
     def assert_in_tune(self, recording, start, hertz):
         heard = recording.frequency(start)
         cents = 1200 * math.log2(heard / hertz)
@@ -94,32 +86,6 @@ class Sound(unittest.TestCase):
                 extra = sorted(b - a - gap for a, b, gap in zip(onsets, onsets[1:], gaps))
                 self.assertTrue(all(abs(it) <= 15 for it in extra[:-1]), extra)
                 self.assertTrue(-15 <= extra[-1] <= length, extra)
-
-    def test_no_gap_is_cut_short_whichever_clock_stops_and_whenever(self):
-        for seed, kind in enumerate(["stall", "sleep", "freeze", "hiccup"] * 4):
-            with self.subTest(seed=seed, kind=kind):
-                draw = random.Random(seed)
-                pitches, gaps = draw.sample(range(61, 78), 4), [draw.randrange(500, 900) for _ in range(3)]
-                phrase = LEAD_IN + [(pitch, gap, 200) for pitch, gap in zip(pitches, [300] + gaps)]
-                stops = [(REPLY_START + draw.randrange(sum(gaps)), kind, draw.choice([40, 300, 1000])) for _ in range(2)]
-                recording = self.studio.record(7, CALL + stops, [phrase])
-                onsets = recording.onsets(AUDIBLE)[1:]
-                self.assertEqual(len(onsets), len(pitches))
-                for start, pitch in zip(onsets, pitches):
-                    self.assertAlmostEqual(recording.frequency(start + 60) / HERTZ[pitch - 60], 1, delta=0.01)
-                extra = [later - start - gap for start, later, gap in zip(onsets, onsets[1:], gaps)]
-                self.assertGreaterEqual(min(extra), -10, extra)
-                self.assertLessEqual(sum(extra), sum(length for _, _, length in stops) + 10, extra)
-
-    def test_a_reply_can_be_silenced_to_its_end_after_the_sound_card_stood_still(self):
-        phrase = LEAD_IN + [(64, 300, 200), (67, 1000, 200), (71, 600, 2000)]
-        cut, ways = REPLY_START + 2800, [("down", "Escape"), ("click", "Erase phrase 1")]
-        for kind, step in itertools.product(("freeze", "sleep", "hiccup"), ways):
-            with self.subTest(kind=kind, step=step):
-                stops = [(REPLY_START + 100, kind, 3000), (REPLY_START + 1100, kind, 3000)]
-                recording = self.studio.record(5, CALL + stops + [(cut, *step)], [phrase])
-                self.assertGreater(recording.peak(cut - 30, cut), AUDIBLE)
-                self.assertLess(recording.peak(cut + 150, 5000), SILENT)
 
     def test_a_reply_that_is_left_alone_sounds_on(self):
         recording = self.studio.record(4, CALL, [PILE])

@@ -14,6 +14,7 @@ import signal
 import subprocess
 import tempfile
 import threading
+import unittest
 
 RATE = 32000
 
@@ -227,3 +228,11 @@ def new_profile():
 def open_studio(site):
     with serve(site) as address, new_profile() as profile, run_chromium(profile, address) as studio:
         yield studio
+
+
+class StudioCase(unittest.TestCase):
+    @classmethod
+    def setUpClass(cls):
+        opened = open_studio(os.environ["SITE"])
+        cls.studio = opened.__enter__()
+        cls.addClassCleanup(opened.__exit__, None, None, None)

@@ -1,11 +1,9 @@
 """Plays the built page on the real clock. Times are in milliseconds."""
 import json
 import math
-import os
 import time
-import unittest
 
-from . import open_studio, saved_text
+from . import StudioCase, saved_text
 
 C4, D4, E4, F4, G4, A4, B4, C5, D5 = 60, 62, 64, 65, 67, 69, 71, 72, 74
 CODES = dict(zip((C4, D4, E4, F4, G4, A4, B4, C5, D5), (f"Key{it}" for it in "ASDFGHJKL")))
@@ -160,13 +158,7 @@ class Visit:
         self.wait_for(lambda: self.caption().startswith(opening))
 
 
-class VisitCase(unittest.TestCase):
-    @classmethod
-    def setUpClass(cls):
-        opened = open_studio(os.environ["SITE"])
-        cls.studio = opened.__enter__()
-        cls.addClassCleanup(opened.__exit__, None, None, None)
-
+class VisitCase(StudioCase):
     def visit(self, *phrases):
         """Closes the last visit, and opens the page with storage of its own and these phrases kept."""
         studio = self.studio
