@@ -25,7 +25,11 @@ fn note_original(event: KeyboardEvent) {
   @original = event
 }
 
-fn time_of(event: KeyEvent) -> F64 { @original?.time_stamp else event.time_stamp }
+// A page test has a clock of its own, which a handler's stamp follows and the browser's doesn't.
+fn time_of(event: KeyEvent) -> F64 {
+  is_browser_time = browser.event_of(event.handle)?.time_stamp == event.time_stamp
+  if is_browser_time and @original is some(original) { original.time_stamp } else { event.time_stamp }
+}
 
 // A key handler wouldn't do, since a tooltip or a dialog takes Escape before that hears it.
 task listen_for_escape {
@@ -79,7 +83,8 @@ fn path_of(event: PointerEvent) -> List<(Pitch?, F64)> {
   (moves + [whole]).map(move => {
     x = event.x + move.client_x - event.client_x
     y = event.y + move.client_y - event.client_y
-    (keys.pitch_at(x / event.width, y / event.height), move.time_stamp)
+    at = event.time_stamp + (move.time_stamp - whole.time_stamp)
+    (keys.pitch_at(x / event.width, y / event.height), at)
   })
 }
 
