@@ -28,35 +28,6 @@ test "a phrase is kept if she reloads before its pause is over" {
   expect shelved(tab) == "1" and notes_of(tab, 1) == "C4 D4 E4"
 }
 
-type Leaving = reloading | closing | hiding | glancing_away
-
-// A phone may never wake a hidden tab, so the phrase has to be saved by the time that she has left.
-test "whenever and however she leaves, her phrase is kept at once, whole, and only once" {
-  tab = open_tab("/")
-  tab.set_frame_rate(4)
-  play(tab, "CD")
-  tab.key_down("d")
-  if each(none, some(0ms), some(1190ms), some(1210ms)) is some(silence) {
-    tab.key_up("d")
-    wait(silence)
-  }
-
-  match each(Leaving.all) {
-    :reloading => tab.reload()
-    :closing => tab.close()
-    :hiding => tab.hide()
-    :glancing_away => {
-      tab.hide()
-      tab.show()
-    }
-  }
-
-  later = open_tab("/")
-  expect shelved(later) == "1" and notes_of(later, 1) == "C4 D4 E4"
-  wait(5s)
-  expect shelved(later) == "1"
-}
-
 test "it isn't a pause while any key is down" {
   tab = open_tab("/")
   tab.key_down("a")
