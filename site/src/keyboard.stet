@@ -28,7 +28,11 @@ fn note_original(event: KeyboardEvent) {
 // A page test has a clock of its own, which a handler's stamp follows and the browser's doesn't.
 fn time_of(event: KeyEvent) -> F64 {
   is_browser_time = browser.event_of(event.handle)?.time_stamp == event.time_stamp
-  if is_browser_time and @original is some(original) { original.time_stamp } else { event.time_stamp }
+  if is_browser_time and @original is some(original) {
+    original.time_stamp
+  } else {
+    event.time_stamp
+  }
 }
 
 // A key handler wouldn't do, since a tooltip or a dialog takes Escape before that hears it.
