@@ -70,6 +70,21 @@ class Leaving(VisitCase):
                 visit.perform([(0, grip, "up", A4), (50, "key", "down", "Escape"), (150, "wait")])
                 self.assertEqual(seen, ([0, 0], earlier + [A4]))
 
+    def test_losing_the_focus_lets_go_of_the_keys_and_her_phrase_ends_at_the_usual_pause(self):
+        visit = self.visit(tune(C4, D4, E4, F4))
+        visit.perform(moves(tune(C4)) + [(300, "key", "down", D4), (500, "tell", "blur")])
+        self.assertEqual((visit.keys_down(), len(visit.saved())), ([0, 0], 1))
+        visit.wait_for_caption("The mirror borrowed")
+        self.assertEqual([note[0] for note in visit.saved()[1]], [C4, D4])
+        self.assertEqual(visit.pitches(), [C4, D4, E4, F4])
+
+    def test_only_the_main_button_plays(self):
+        visit = self.visit()
+        for button, kind in itertools.product(("right", "middle", "left"), ("Pressed", "Released")):
+            point = visit.points[A4 if button == "left" else C4]
+            self.studio.send("Input.dispatchMouseEvent", type=f"mouse{kind}", button=button, **point)
+        self.assertEqual(visit.pitches(), [A4])
+
     def test_a_key_comes_up_with_the_main_button_though_another_is_down(self):
         visit = self.visit()
         for kind, button, buttons in [("Pressed", "left", 1), ("Pressed", "right", 3), ("Released", "left", 2)]:

@@ -118,3 +118,21 @@ test "whenever and however she leaves, her phrase is kept at once, whole, and on
   wait(5s)
   expect shelved(later) == "1"
 }
+
+test "her first phrase puts dots on the keys, and her second gets a reply" {
+  tab = open_tab("/")
+  play(tab, "CDEF")
+  wait(2s)
+  expect tab.count(css(".borrowed")) == 0 and tab.texts(css(".key.known")) == ["A", "S", "D"]
+  play(tab, "CD")
+  for (time, name) in [(1300ms, "E4"), (300ms, "F4")] {
+    wait(time)
+    expect tab.attribute(css(".struck"), "data-note") == name
+  }
+
+  wait(2s)
+  expect tab.count(css(".loom .thread")) == 2
+  expect tab.count(css("[aria-label='Phrase 1'] .thread")) == 2
+  expect caption(tab)
+    == "The mirror borrowed from phrase 1. It stopped at F4, since it knows nothing that follows."
+}

@@ -94,3 +94,16 @@ test "Escape calls off a reply while a tooltip is showing" {
   wait(5s)
   expect Speaker.reply() == "" and shelved(tab) == "1 2"
 }
+
+test "Escape with Ctrl or Alt stops nothing, and a reply that's over stays on show" {
+  tab = open_with(["CDEFGABc"])
+  play(tab, "C")
+  wait(1600ms)
+  for key in ["ctrl+escape", "alt+escape"] { tab.press(key) }
+  wait(5s)
+  expect Speaker.reply() == "D4 E4 F4 G4 A4 B4 C5"
+  tab.press("escape")
+  expect tab.count(css(".loom .thread")) == 7
+  expect caption(tab)
+    == "The mirror borrowed from phrase 1. It stopped at C5, since it knows nothing that follows."
+}

@@ -1,7 +1,8 @@
 import test_tabs { BrowserTab, css, open_tab, role, wait }
 import ./listener { Listener }
-import ./player { open_with, play }
+import ./player { notes_of, open_with, play, saved_notes, shelved }
 import ./speaker { Speaker }
+import ./tunes { timed }
 
 with test_tabs, Speaker = Listener {}
 
@@ -127,4 +128,39 @@ test "however often the page lets go for her, a pointer strikes just the keys th
   }
 
   expect Speaker.heard.filter(it => it.starts_with("press")) == ["press D4", "press E4", "press E4"]
+}
+
+test "Command lets go of the keys, and her phrase ends at the usual pause" {
+  tab = open_with(["CDEF"])
+  play(tab, "C")
+  wait(100ms)
+  tab.key_down("s")
+  wait(200ms)
+  tab.key_down("meta")
+  expect keys_down(tab) == []
+  wait(1180ms)
+  expect shelved(tab) == "1"
+  wait(40ms)
+  expect shelved(tab) == "1 2" and notes_of(tab, 2) == "C4 D4"
+  wait(2s)
+  expect Speaker.reply() == "E4 F4"
+}
+
+test "a key that's typed and then taken by the mouse is one note, held until both let go" {
+  tab = open_tab("/")
+  tab.point_at(role(:img, "C4"), 10.0, 100.0)
+  tab.key_down("a")
+  wait(100ms)
+  tab.pointer_down()
+  wait(100ms)
+  tab.key_up("a")
+  wait(100ms)
+  expect keys_down(tab) == ["A"]
+  wait(100ms)
+  tab.pointer_up()
+  wait(100ms)
+  play(tab, "D")
+  wait(2s)
+  expect Speaker.heard == ["press C4", "release C4", "press D4", "release D4"]
+  expect tab.stored(:unsent, "phrases") == saved_notes([timed([(60, 0, 400), (62, 500, 200)])])
 }

@@ -273,3 +273,41 @@ test "however long the numbers are, each card's buttons stay on it, and the page
   cross = tab.bounding_box("Erase phrase {first + 2}")
   expect cross.x + cross.width <= card.x + card.width
 }
+
+test "a star in this tab lets a reply go on, but one in another tab takes it away" {
+  scale = "D4 E4 F4 G4 A4 B4 C5"
+  tab = open_with(["CDEFGABc"])
+  other = open_tab("/")
+  for (starrer, reply) in [(tab, scale), (other, "D4 E4")] {
+    Speaker.clear()
+    play(tab, "C")
+    wait(1600ms)
+    starrer.click("Favor phrase 1")
+    wait(5s)
+    expect Speaker.reply() == reply
+  }
+
+  expect cards(tab) == ["C4 {scale}"] and tab.count(css(".thread")) == 0
+  expect caption(tab) == "Play something. The mirror answers when you pause."
+  Speaker.clear()
+  tab.click("Again")
+  wait(5s)
+  expect Speaker.reply() == scale
+}
+
+test "each erasure has an Undo of its own" {
+  tab = open_with(["CD", "EF", "GA"])
+  tab.click("Favor phrase 3")
+  tab.click("Erase phrase 1")
+  wait(1s)
+  tab.click("Erase phrase 3")
+  expect tab.count("Undo") == 2
+  expect tab.has_text(css(".toast:last-of-type"), "Phrase 1 is erased.")
+  tab.click(css(".toast:last-of-type button", text: "Undo"))
+  expect shelved(tab) == "1 2"
+  wait(1s)
+  tab.click("Undo")
+  expect shelved(tab) == "1 2 3"
+  tab.reload()
+  expect cards(tab) == ["C4 D4", "E4 F4", "G4 A4*"]
+}

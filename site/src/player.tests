@@ -24,7 +24,7 @@ pub fn play_notes(tab: BrowserTab, notes: [Note]) {
 // What the browser holds when these phrases are kept, numbered from 1.
 pub fn saved_text(tunes: [Str]) -> Text { saved_notes(tunes.map(letters => tune(letters))) }
 
-fn saved_notes(phrases: [List<Note>]) -> Text {
+pub fn saved_notes(phrases: [List<Note>]) -> Text {
   var memory = Memory()
   for notes in phrases { _ = memory.keep(notes) }
   json.encode(memory)

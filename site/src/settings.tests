@@ -1,6 +1,6 @@
 import test_tabs { css, role, wait }
 import ./listener { Listener }
-import ./player { caption, open_with, play, shelved }
+import ./player { caption, erase_everything, notes_of, open_with, play, shelved }
 import ./speaker { Speaker }
 
 with test_tabs, Speaker = Listener {}
@@ -53,4 +53,32 @@ test "the hint and the help say how chords count" {
   tab.click("How it works")
   expect tab.has_text(role(:dialog), "A chord counts as one.")
     and tab.has_text(role(:dialog), "top note")
+}
+
+test "a pause that has begun keeps its length, and the new one counts from the next" {
+  tab = open_with(["CDEF"])
+  for (silence, left) in [(300ms, 900ms), (0ms, 2500ms)] {
+    Speaker.clear()
+    play(tab, "CD")
+    wait(silence)
+    tab.click("2.5 s")
+    wait(left - 20ms)
+    expect Speaker.reply() == ""
+    wait(40ms)
+    expect Speaker.reply() == "E4"
+    wait(2s)
+    expect Speaker.reply() == "E4 F4"
+  }
+}
+
+test "the settings outlast Erase all" {
+  tab = open_with(["CD", "EF"])
+  for label in ["0.7 s", "5"] { tab.click(role(:button, label)) }
+  erase_everything(tab)
+  tab.reload()
+  expect tab.texts(css(".choice [aria-pressed=true]")) == ["0.7 s", "5"]
+  expect caption(tab) == "Play a few notes, and then pause."
+  play(tab, "GA")
+  wait(1s)
+  expect shelved(tab) == "1" and notes_of(tab, 1) == "G4 A4"
 }
