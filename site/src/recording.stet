@@ -7,29 +7,41 @@ pub type Grip = typed(code: Text) | pointer(id: Int)
 
 const not_yet = Int.max_value()
 
-// If nothing else is played before `pause_end`, this stroke is the end of a phrase.
-data Stroke { grip: Grip, pitch: Pitch, down: Int, up: Int = not_yet, pause_end: Int = not_yet }
+// One press of a key. If nothing else is played before `pause_end`, it's the end of a phrase.
+data Stroke { pitch: Pitch, down: Int, up: Int = not_yet, pause_end: Int = not_yet }
 
-pub type Take { strokes: List<Stroke> = [] }
+// `held` is the page's one record of what's down. For each grip that's holding a key, it has the
+// place of that stroke.
+pub type Take { strokes: List<Stroke> = [], held: Map<Grip, Int> = Map() }
   claim every i in 1..@strokes.size { @strokes[i - 1].down <= @strokes[i].down }
+  // No key outlasts its phrase, which would keep the next one from ending.
+  claim every _, place in @held { 0 <= place < @strokes.size }
 
 pub fn Take.new() -> Take { Take {} }
 
 pub fn Take.is_empty(self) -> Bool { @strokes.is_empty() }
 
+pub fn Take.grips(self) -> List<Grip> { @held.keys() }
+
+pub fn Take.held_keys(self) -> List<Pitch> { @held.map((_, place) => @strokes[place].pitch) }
+
+pub fn Take.key_held_by(self, grip: Grip) -> Pitch? { @strokes[try @held.get(grip)].pitch }
+
 pub fn Take.press(edit self, grip: Grip, pitch: Pitch, at: Int) {
   var place = @strokes.size
   while place > 0 and @strokes[place - 1].down > at { place -= 1 }
-  @strokes.insert(place, Stroke { grip, pitch, down: at })
+  @strokes.insert(place, Stroke { pitch, down: at })
+  for _, edit other in @held {
+    if other >= place { other += 1 }
+  }
+
+  @held[grip] = place
 }
 
 pub fn Take.release(edit self, grip: Grip, at: Int, pause: Int) {
-  for edit stroke in @strokes {
-    if stroke.up == not_yet and stroke.grip == grip {
-      stroke.up = at
-      stroke.pause_end = at + pause
-    }
-  }
+  place = @held.swap_remove(grip) else return
+  @strokes[place].up = at
+  @strokes[place].pause_end = at + pause
 }
 
 // A key that's still down counts as held until now.

@@ -52,3 +52,13 @@ test "the phrases are the same, whichever grip the page hears from first" (turns
     timed([(60, 0, 400), (62, 100, 100)]),
   ]
 }
+
+test "each grip holds its own key, even if the page hears of an earlier press later" {
+  var played = Take()
+  played.press(:pointer(1), 64, 100)
+  played.press(:typed("KeyA"), 60, 50)
+  expect played.key_held_by(:pointer(1)) == 64 and played.held_keys() == [64, 60]
+  played.release(:pointer(1), 300, pause)
+  expect played.key_held_by(:pointer(1)) is none and played.grips() == [:typed("KeyA")]
+  expect played.notes(400) == timed([(60, 0, 350), (64, 50, 200)])
+}

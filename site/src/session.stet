@@ -17,27 +17,21 @@ const most_catch_ups = 3
 // A timer may be this many milliseconds late on a page that isn't busy.
 const usual_lateness = 20
 
-var grips = Map<Grip, Pitch>()
-
 var current = Take()
 
 // The time of the latest frame, up to which a held note is drawn.
 var drawn_at = 0
 
-live held = @grips.values()
+live held = @current.held_keys()
 pub live keys_down = @held + mirror.replayed_keys
 pub live is_recording = not @current.is_empty()
 pub live recorded = timeline.cues(@current.notes(@drawn_at), 0)
 
-// A key that outlasted its phrase would keep the next one from ending.
-tested claim @grips.is_empty() or not @current.is_empty()
-
 // A pointer that slides to another key lets go of the one that it had.
 pub fn press(grip: Grip, pitch: Pitch, at: F64) {
-  if @grips.get(grip) == pitch { return }
+  if @current.key_held_by(grip) == pitch { return }
   release(grip, at)
   was_down = @held.has(pitch)
-  @grips[grip] = pitch
   @current.press(grip, pitch, millis(at))
   if was_down { return }
 
@@ -47,15 +41,15 @@ pub fn press(grip: Grip, pitch: Pitch, at: F64) {
 }
 
 pub fn release(grip: Grip, at: F64) {
-  pitch = @grips.swap_remove(grip) else return
+  pitch = @current.key_held_by(grip) else return
   @current.release(grip, millis(at), settings.pause)
   if @held.has(pitch) { return }
   Speaker.release(pitch)
-  if @grips.is_empty() and @is_recording { wait_for_pause() }
+  if @held.is_empty() { wait_for_pause() }
 }
 
 pub fn release_all(at: F64) {
-  for grip in @grips.keys() { release(grip, at) }
+  for grip in @current.grips() { release(grip, at) }
 }
 
 // This is the clock that stamps events.
@@ -115,14 +109,13 @@ fn cut_phrase_short(at: F64) {
 pub fn drop_phrase() {
   release_all(now())
   wait_for_pause.stop()
-  @current = Take()
+  _ = finish_take()
 }
 
 // Returns the last phrase's notes, and its number if it's kept. A lone note or chord has no next
 // step for the mirror to borrow, so that's answered but not kept.
 fn end_phrase() -> (List<Note>, Int?) {
-  phrases = @current.phrases(millis(now()))
-  @current = Take()
+  phrases = finish_take().phrases(millis(now()))
   var number: Int? = none
   for notes in phrases {
     number = if steps_of(notes).size > 1 { library.keep(notes) } else { none }
@@ -131,8 +124,16 @@ fn end_phrase() -> (List<Note>, Int?) {
   (phrases.last() else [], number)
 }
 
+// Starts afresh, and returns what she had played.
+fn finish_take() -> Take {
+  // A key that was still down would never be let go.
+  tested claim result.grips().is_empty()
+
+  replace(edit @current, Take())
+}
+
 task grow_held_notes {
-  run while not @grips.is_empty()
+  run while not @held.is_empty()
 
   loop {
     @drawn_at = millis(now())
