@@ -4,6 +4,7 @@ import widgets/toasts
 import widgets/tooltips
 import ./collection { Collection }
 import ./history
+import ./input
 import ./keyboard { Keyboard }
 import ./library
 import ./loom { Loom }
@@ -43,7 +44,7 @@ view Page() {
   var shows_collection = false
   var shows_help = false
 
-  <main class="dark" on.keydown={keyboard.key_down(event)} on.keyup={keyboard.key_up(event)}>
+  <main class="dark" on.keydown={input.key_down(event)} on.keyup={input.key_up(event)}>
     <header>
       <h1>"The Mirror Plays On"</h1>
       <button class="ghost small" on.click={@shows_collection = true}>

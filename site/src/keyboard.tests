@@ -1,6 +1,6 @@
 import test_tabs { BrowserTab, css, open_tab, role, wait }
 import ./listener { Listener }
-import ./player { notes_of, open_with, play, saved_notes, shelved }
+import ./player { notes_of, open_with, play, saved_notes, shelved, steady_keys }
 import ./speaker { Speaker }
 import ./tunes { timed }
 
@@ -148,6 +148,7 @@ test "Command lets go of the keys, and her phrase ends at the usual pause" {
 
 test "a key that's typed and then taken by the mouse is one note, held until both let go" {
   tab = open_tab("/")
+  steady_keys(tab)
   tab.point_at(role(:img, "C4"), 10.0, 100.0)
   tab.key_down("a")
   wait(100ms)

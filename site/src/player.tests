@@ -10,6 +10,7 @@ pub fn play(tab: BrowserTab, letters: Str) { play_notes(tab, tune(letters)) }
 
 // This returns as the last key comes up.
 pub fn play_notes(tab: BrowserTab, notes: [Note]) {
+  steady_keys(tab)
   moves = timeline.cues(notes, 0)
     .flat_map(cue => [(cue.start, true, cue.pitch), (cue.end, false, cue.pitch)])
   var now = 0
@@ -19,6 +20,12 @@ pub fn play_notes(tab: BrowserTab, notes: [Note]) {
     key = "awsedftgyhujkolp;'"[pitch - 60..pitch - 59]
     if is_down { tab.key_down(key) } else { tab.key_up(key) }
   }
+}
+
+// With nothing focused, the page allows for the time that a key took to reach its handler. In
+// Chromium that's real time, which would make each run of a test a little different.
+pub fn steady_keys(tab: BrowserTab) {
+  if tab.count(css(":focus")) == 0 { tab.focus(css(".shelf")) }
 }
 
 // What the browser holds when these phrases are kept, numbered from 1.

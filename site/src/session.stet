@@ -53,7 +53,7 @@ pub fn release_all(at: F64) {
 }
 
 // This is the clock that stamps events.
-fn now() -> F64 { window.performance.now() }
+pub fn now() -> F64 { window.performance.now() }
 
 fn millis(time: F64) -> Int {
   time.round().to_int() else panic("a time stamp is a finite number")
@@ -99,7 +99,7 @@ pub fn interrupt(at: F64) {
 }
 
 // Whatever she's in the middle of playing is kept, though it gets no reply.
-fn cut_phrase_short(at: F64) {
+pub fn cut_phrase_short(at: F64) {
   release_all(at)
   wait_for_pause.stop()
   _ = end_phrase()
@@ -138,22 +138,5 @@ task grow_held_notes {
   loop {
     @drawn_at = millis(now())
     _ = await Window.next_frame()
-  }
-}
-
-// A key that's let go in another window is never reported.
-task release_on_leaving {
-  loop {
-    await Window.wait_for(["blur"])
-    release_all(now())
-  }
-}
-
-// A page that's hidden may be closed or discarded before her pause is over. Going to another page
-// hides it with no blur.
-task keep_on_leaving {
-  loop {
-    await Window.wait_for(["visibilitychange", "pagehide"])
-    cut_phrase_short(now())
   }
 }
