@@ -1,6 +1,7 @@
 // The ribbon of the latest call and reply, with a thread from each borrowed note up to its source.
 import ./exchange { Exchange, passage_starts }
 import ./mirror
+import ./playhead
 import ./ribbon { Ribbon }
 import ./roll { Dash }
 import ./session
@@ -10,7 +11,7 @@ import ./timeline { Cue }
 import ./welcome { Invitation }
 
 live call = mirror.latest?.call else session.recorded
-live time = if mirror.latest is none { timeline.end_of(@call) } else { mirror.playhead }
+live time = if mirror.latest is none { timeline.end_of(@call) } else { playhead.position }
 
 // Leaving room for the pause keeps the ribbon from jumping when the reply begins.
 live pause_end = mirror.latest?.answer_start else (@time + settings.pause)

@@ -1,13 +1,14 @@
 // What the mirror is playing, and what it has played.
-import browser
 import ./exchange { Exchange }
 import ./history { History }
 import ./library
 import ./memory { Memory }
 import ./notes { Note, Phrase, Pitch }
+import ./playhead
 import ./reply
 import ./settings
 import ./speaker { Speaker, Voice }
+import ./stage
 import ./timeline { Cue }
 
 // Notes go to the speaker this many milliseconds early, so that a late timer can't upset the
@@ -19,14 +20,6 @@ const breath = 500
 
 pub var latest: Exchange? = none
 
-// The sources of that reply whose cards she has asked for, from the latest back.
-pub var picked = List<Int>()
-
-// How far the latest exchange has got, in milliseconds since its call began.
-pub var playhead = 0
-var began_at = Clock.monotonic()
-var frozen_at = Clock.monotonic()
-
 var remembered = History()
 
 // How many replies ago the latest exchange was first heard, or none if it isn't a repeat.
@@ -35,14 +28,14 @@ var latest_ago: Int? = none
 pub live is_playing = perform.running
 pub live repeating = if @is_playing { @latest_ago } else { none }
 pub live can_repeat = not @remembered.replies.is_empty()
-pub live sounded = @latest?.sounded(@playhead) else []
+pub live sounded = @latest?.sounded(playhead.position) else []
 
 // The keys that are down in a replayed call, and in the reply.
 pub live replayed_keys = keys_down_in(@latest?.call else [])
 pub live replying_keys = keys_down_in(@latest?.answer else [])
 
 fn keys_down_in(cues: [Cue]) -> List<Pitch> {
-  if @is_playing { timeline.held_at(cues, @playhead) } else { [] }
+  if @is_playing { timeline.held_at(cues, playhead.position) } else { [] }
 }
 
 // Answers a call that the player finished `pause` milliseconds ago.
@@ -97,7 +90,7 @@ pub fn forget() {
 
   interrupt()
   @latest = none
-  @picked.clear()
+  stage.clear_picks()
 }
 
 pub fn forget_erased() { @remembered.drop_erased(library.phrases) }
@@ -108,18 +101,13 @@ pub fn follow_renumbering(memory: Memory) {
   @remembered.renumber(memory)
 }
 
-pub fn pick(source: Int) { @picked.insert(0, source) }
-
-fn elapsed() -> Int { (Clock.monotonic() - @began_at).ms() }
-
 action perform(exchange: Exchange, from: Int, ago: Int? = none) {
   restart if running
 
   @latest = exchange
   @latest_ago = ago
-  @picked.clear()
-  @playhead = from
-  @began_at = Clock.monotonic() - Duration.from_ms(from)
+  stage.clear_picks()
+  playhead.move_to(from)
   var last_start = from
   if from < exchange.answer_start {
     await sound(exchange.call, :player, from)
@@ -128,15 +116,15 @@ action perform(exchange: Exchange, from: Int, ago: Int? = none) {
 
   if ago is none { remember(exchange) }
   await sound(exchange.answer, :mirror, last_start)
-  await wait_until(exchange.end)
-  @playhead = exchange.end
+  await playhead.wait_until(exchange.end)
+  playhead.move_to(exchange.end)
 }
 
 // A reply counts once its first note begins, which is a little after the speaker is given it.
 action remember(exchange: Exchange) {
   restart if running
 
-  await wait_until(exchange.answer_start)
+  await playhead.wait_until(exchange.answer_start)
   @remembered.add(exchange, library.phrases)
 }
 
@@ -154,30 +142,10 @@ fn sound(cues: List<Cue>, voice: Voice, after: Int) {
   claim if succeeds { Speaker.play.calls.size == cues.size }
 
   for i, cue in cues {
-    await wait_until(cue.start - lookahead)
+    await playhead.wait_until(cue.start - lookahead)
     gap = cue.start - if i == 0 { after } else { cues[i - 1].start }
-    Speaker.play(voice, cue.pitch, delay_until(cue.start), gap, cue.end - cue.start)
+    Speaker.play(voice, cue.pitch, playhead.delay_until(cue.start), gap, cue.end - cue.start)
   }
-}
-
-// If the page was busy when that time came, all that's left is put off by as much.
-// Otherwise the notes that it had missed would sound at once.
-fn delay_until(time: Int) -> Int {
-  left = time - elapsed()
-  if left >= 0 { return left }
-  @began_at += Duration.from_ms(-left)
-  0
-}
-
-fn wait_until(time: Int) {
-  while elapsed() < time { await sleep(Duration.from_ms(time - elapsed())) }
-}
-
-// The sound stands still while the page is frozen, as it is once she has gone to another. So does
-// the mirror, or its hands would get ahead of its notes.
-task stand_still_while_frozen {
-  document.on("freeze", _ => @frozen_at = Clock.monotonic())
-  document.on("resume", _ => @began_at += Clock.monotonic() - @frozen_at)
 }
 
 task move_playhead {
@@ -185,6 +153,6 @@ task move_playhead {
 
   loop {
     _ = await Window.next_frame()
-    @playhead = elapsed()
+    playhead.advance()
   }
 }

@@ -3,10 +3,13 @@ import ./hands { Bend, Finger, Side, glass_height, key_depth, key_width }
 import ./keys { Key }
 import ./mirror
 import ./notes { pitch_name }
+import ./playhead
 import ./session
 import ./stage
 
-live played = mirror.latest?.pitches_by(mirror.playhead) else session.recorded.map(cue => cue.pitch)
+live played =
+  mirror.latest?.pitches_by(playhead.position) else session.recorded.map(cue => cue.pitch)
+
 live held = session.keys_down + mirror.replying_keys
 
 // The forearm and the back of the left hand, around the middle of its knuckles.

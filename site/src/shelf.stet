@@ -1,7 +1,6 @@
 // The row of phrases along the top, and the markers of the sources that have no room in it.
 import ./card { Card }
 import ./library
-import ./mirror
 import ./shelving { Marker }
 import ./stage
 import ./welcome
@@ -31,7 +30,7 @@ view MarkerButton(marker: Marker) {
     style.--margin="{stage.shelf.margin_pixels}px"
     style.--hue={stage.hue(marker.number)}
     on.click={
-      mirror.pick(marker.number)
+      stage.pick(marker.number)
       Window.focus_match(".shelf [aria-label='Play phrase {marker.number}']", 0)
     }
   >

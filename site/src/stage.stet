@@ -13,18 +13,24 @@ const short_window = 500
 pub var width = measure()
 var height = Window.size().1
 
+// The sources whose markers she has pressed, from the latest back. They go with their reply.
+var picked = List<Int>()
+
 pub live is_short = @height <= short_window
 
 pub live shelf = shelving.arrange(library.phrases, @wanted, @sources, @width)
 pub live has_markers = not @shelf.markers.is_empty()
 
-live wanted = mirror.picked + (mirror.latest?.numbers_by_need(mirror.sounded.size) else [])
+live wanted = @picked + (mirror.latest?.numbers_by_need(mirror.sounded.size) else [])
 live sources = mirror.sounded.map(it => it.source)
 
 // All of the reply counts, so that no color changes while it plays.
 live hues = colors.hues_for(mirror.latest?.reply.notes.map(it => it.source) else [])
 
 pub fn hue(number: Int) -> Int { @hues.get(number) else colors.usual_hue(number) }
+
+pub fn pick(source: Int) { @picked.insert(0, source) }
+pub fn clear_picks() { @picked.clear() }
 
 fn measure() -> Int { min(Window.size().0, widest) }
 

@@ -2,12 +2,13 @@
 import ./captions
 import ./library
 import ./mirror
+import ./playhead
 import ./session
 
 live caption = match mirror.latest {
   _ if mirror.repeating is some(ago) => captions.while_repeating(ago)
-  some(exchange) if mirror.is_playing => captions.while_playing(exchange, mirror.playhead)
-  some(exchange) => captions.afterward(exchange, mirror.playhead)
+  some(exchange) if mirror.is_playing => captions.while_playing(exchange, playhead.position)
+  some(exchange) => captions.afterward(exchange, playhead.position)
   none if session.is_recording => "The mirror is listening…"
   none if library.phrases.is_empty() => "Play a few notes, and then pause."
   none => "Play something. The mirror answers when you pause."

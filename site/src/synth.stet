@@ -57,6 +57,8 @@ fn let_go(pitch: Pitch) {
   tone.damp(max(room.context.current_time, tone.start + shortest_seconds))
 }
 
+// `soonest` keeps the gap if the sound card has stood still. playhead.stet tells how that fits with
+// the other ways in which a note is put off.
 fn schedule(voice: Voice, pitch: Pitch, delay: Int, gap: Int, hold: Int) {
   room = open_room() else return
   now = room.context.current_time
