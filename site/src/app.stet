@@ -10,6 +10,7 @@ import ./library
 import ./loom { Loom }
 import ./memory
 import ./mirror
+import ./playback
 import ./reflection { Reflection }
 import ./settings
 import ./shelf { Shelf }
@@ -20,15 +21,15 @@ import ./welcome { Help }
 
 with Speaker = Synth {}
 
-// Nothing else may play a timed note, so the claims of `mirror.sound` cover them all.
-claim never uses Speaker.play except [mirror.sound]
+// Nothing else may play a timed note, so the claims of `playback.sound` cover them all.
+claim never uses Speaker.play except [playback.sound]
 
 // However a phrase comes to be erased, the reply that may have borrowed from it goes first.
-claim before memory.Memory.erase(_, _) { mirror.forget called }
+claim before memory.Memory.erase(_, _) { playback.clear called }
 
 // All that's played is an exchange that has just been composed, or the very notes of a remembered
 // reply without its call.
-claim before mirror.sound(cues, voice, _) {
+claim before playback.sound(cues, voice, _) {
   (any mirror.prepare returned composed { cues == composed.call or cues == composed.answer })
     or any history.History.recall returned some(recalled) {
       voice == :mirror and cues == recalled.answer

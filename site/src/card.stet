@@ -1,15 +1,15 @@
 // A kept phrase, with its picture and its buttons.
 import icons { Icon }
 import ./library
-import ./mirror
 import ./notes { Phrase, pitch_name }
+import ./playback
 import ./roll
 import ./session
 import ./stage
 import ./steps { steps_of }
 
 // The match by which the mirror recognized the call, once its reply has begun.
-live opening = mirror.sounded.first()
+live opening = playback.sounded.first()
 
 fn matched_places(phrase: Phrase) -> List<Int> {
   first = @opening else return []
@@ -20,8 +20,8 @@ fn matched_places(phrase: Phrase) -> List<Int> {
 pub view Card(phrase: Phrase, is_shelved: Bool = false, on.play) {
   live dashes = roll.dashes(phrase.notes)
   live matched = matched_places(phrase)
-  live lent = mirror.sounded.filter(it => it.source == phrase.number).map(it => it.place)
-  live is_lending = mirror.is_playing and mirror.sounded.last()?.source == phrase.number
+  live lent = playback.sounded.filter(it => it.source == phrase.number).map(it => it.place)
+  live is_lending = playback.is_playing and playback.sounded.last()?.source == phrase.number
   live names = phrase.notes.map(note => pitch_name(note.pitch)).join(" ")
 
   <article

@@ -2,8 +2,8 @@
 import browser
 import widgets/shortcuts
 import ./keys
-import ./mirror
 import ./notes { Pitch }
+import ./playback
 import ./session
 import ./stamps
 
@@ -41,12 +41,12 @@ fn hear_key_first(event: KeyboardEvent) {
   if event.key != "Escape" or event.ctrl_key or event.alt_key or event.meta_key { return }
 
   // If there's something to stop, it takes another press to close a dialog.
-  if session.is_recording or mirror.is_playing {
+  if session.is_recording or playback.is_playing {
     event.prevent_default()
     event.stop_propagation()
   }
 
-  session.interrupt(event.time_stamp)
+  session.stop_everything(event.time_stamp)
 }
 
 pub fn key_down(event: KeyEvent) {

@@ -4,8 +4,9 @@ import page { StorageArea }
 import storage
 import widgets/toasts
 import ./memory { Memory }
-import ./mirror
 import ./notes { Note, Phrase }
+import ./playback
+import ./repeats
 import ./session
 
 // In any other area, a crash could lose her latest phrases and bring back those that she erased.
@@ -25,7 +26,10 @@ pub fn keep(notes: List<Note>) -> Int {
 }
 
 fn prepare_for_new_number() {
-  if @saved.value.is_out_of_numbers() { mirror.follow_renumbering(@saved.value) }
+  if @saved.value.is_out_of_numbers() {
+    playback.clear()
+    repeats.renumber(@saved.value)
+  }
 }
 
 pub fn set_favored(number: Int, is_favored: Bool) {
@@ -33,11 +37,11 @@ pub fn set_favored(number: Int, is_favored: Bool) {
 }
 
 pub fn erase(phrase: Phrase) {
-  claim mirror.forget_erased called
+  claim repeats.drop_erased called
 
-  mirror.forget()
+  playback.clear()
   @saved.change(it => it.erase(phrase.number))
-  mirror.forget_erased()
+  repeats.drop_erased()
   offer_undo(phrase)
 }
 
@@ -52,7 +56,7 @@ action offer_undo(phrase: Phrase) {
 }
 
 pub fn erase_all() {
-  claim mirror.forget called and mirror.forget_erased called and session.drop_phrase called
+  claim playback.clear called and repeats.drop_erased called and session.drop_phrase called
 
   session.drop_phrase()
 
@@ -96,8 +100,8 @@ fn say_unreadable() {
 // A reply and an Undo each hold notes of their own. Those mustn't outlast "Erase all", or a change
 // in another tab, which may have been one. A remembered reply stays if its phrases have.
 fn drop_copies() {
-  mirror.forget()
-  mirror.forget_erased()
+  playback.clear()
+  repeats.drop_erased()
   offer_undo.stop()
 }
 

@@ -8,7 +8,7 @@ pub data Listener { heard: List<Text> = [], mirrored: List<Mirrored> = [] }
 pub Listener is Speaker {
   fn press(edit self, pitch: Pitch) { @heard.push("press {pitch_name(pitch)}") }
   fn release(edit self, pitch: Pitch) { @heard.push("release {pitch_name(pitch)}") }
-  fn is_playing(self) -> Bool { false }
+  fn has_notes_left(self) -> Bool { false }
   fn hush(edit self) { @heard.push("hush") }
 
   fn play(edit self, voice: Voice, pitch: Pitch, delay: Int, _gap: Int, hold: Int) {

@@ -1,6 +1,6 @@
 // The ribbon of the latest call and reply, with a thread from each borrowed note up to its source.
 import ./exchange { Exchange, passage_starts }
-import ./mirror
+import ./playback
 import ./playhead
 import ./ribbon { Ribbon }
 import ./roll { Dash }
@@ -10,25 +10,25 @@ import ./stage
 import ./timeline { Cue }
 import ./welcome { Invitation }
 
-live call = mirror.latest?.call else session.recorded
-live time = if mirror.latest is none { timeline.end_of(@call) } else { playhead.position }
+live call = playback.shown?.call else session.recorded
+live time = if playback.shown is none { timeline.end_of(@call) } else { playhead.position }
 
 // Leaving room for the pause keeps the ribbon from jumping when the reply begins.
-live pause_end = mirror.latest?.answer_start else (@time + settings.pause)
+live pause_end = playback.shown?.answer_start else (@time + settings.pause)
 live scale = Ribbon.reaching(max(@time, @pause_end), stage.width)
 
 pub view Loom() {
   <section class="loom" aria-label="The latest call and its reply">
     <svg viewBox="0 0 100 100" preserveAspectRatio="none" aria-hidden="true">
       if not welcome.is_inviting { <Staff/> }
-      if mirror.latest is some(exchange) { <Answer exchange={exchange}/> }
+      if playback.shown is some(exchange) { <Answer exchange={exchange}/> }
       for i, cue in @call key i {
         if cue.start <= @time {
           <Stroke class="called" dash={@scale.dash(cue, @time)}/>
         }
       }
     </svg>
-    if mirror.latest is some(exchange) { <Labels exchange={exchange}/> }
+    if playback.shown is some(exchange) { <Labels exchange={exchange}/> }
     if welcome.is_inviting { <Invitation/> }
   </section>
 }
@@ -45,7 +45,7 @@ view Stroke(dash: Dash, ...line) {
 }
 
 view Answer(exchange: Exchange) {
-  if mirror.sounded.first() is some(opening) {
+  if playback.sounded.first() is some(opening) {
     <g style.--hue={stage.hue(opening.source)}>
       for i, cue in exchange.matched key i {
         <Stroke class="matched" dash={@scale.dash(cue, @time)}/>
@@ -53,7 +53,7 @@ view Answer(exchange: Exchange) {
     </g>
   }
 
-  for i, borrowed in mirror.sounded key i {
+  for i, borrowed in playback.sounded key i {
     <Thread cue={exchange.answer[i]} source={borrowed.source} source_note={borrowed.place}/>
   }
 }
@@ -62,7 +62,7 @@ view Thread(cue: Cue, source: Int, source_note: Int) {
   live dash = @scale.dash(cue, @time)
   live source_x = stage.shelf.x_of(source, source_note)
 
-  <g style.--hue={stage.hue(source)} class.sounding={mirror.is_playing and @time < cue.end}>
+  <g style.--hue={stage.hue(source)} class.sounding={playback.is_playing and @time < cue.end}>
     if @source_x is some(x) and @dash.right >= 0.0 {
       <path class="thread" d={ribbon.thread(x, @dash, stage.has_markers, stage.is_short)}/>
     }
@@ -72,7 +72,7 @@ view Thread(cue: Cue, source: Int, source_note: Int) {
 
 // A passage is labeled with its phrase's number, for those who can't tell the colors apart.
 view Labels(exchange: Exchange) {
-  live passages = passage_starts(mirror.sounded)
+  live passages = passage_starts(playback.sounded)
     .map(i => (exchange.answer[i].start, exchange.reply.notes[i].source))
 
   for i, label in @scale.labels(@passages, stage.width) key i {

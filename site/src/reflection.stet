@@ -1,22 +1,22 @@
 // The mirror behind the keyboard. Its hands copy the player's, and go on by themselves in a reply.
 import ./hands { Bend, Finger, Side, glass_height, key_depth, key_width }
 import ./keys { Key }
-import ./mirror
 import ./notes { pitch_name }
+import ./playback
 import ./playhead
 import ./session
 import ./stage
 
 live played =
-  mirror.latest?.pitches_by(playhead.position) else session.recorded.map(cue => cue.pitch)
+  playback.shown?.pitches_by(playhead.position) else session.recorded.map(cue => cue.pitch)
 
-live held = session.keys_down + mirror.replying_keys
+live held = session.keys_down + playback.replying_keys
 
 // The forearm and the back of the left hand, around the middle of its knuckles.
 const palm = "M -44 -220 C -40 -170 -36 -140 -42 -116 C -50 -88 -68 -56 -66 -16 C -40 14 30 18 61 -6 C 62 -26 66 -40 66 -60 C 66 -86 46 -100 42 -124 C 40 -150 46 -180 50 -220 Z"
 
 pub view Reflection() {
-  live source = if mirror.is_playing { mirror.sounded.last()?.source } else { none }
+  live source = if playback.is_playing { playback.sounded.last()?.source } else { none }
 
   <div class="glass" class.replying={@source is not none} style.--hue={stage.hue(@source else 0)}>
     <svg

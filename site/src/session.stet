@@ -4,7 +4,9 @@ import browser
 import ./library
 import ./mirror
 import ./notes { Note, Phrase, Pitch }
+import ./playback
 import ./recording { Grip, Take }
+import ./repeats
 import ./settings
 import ./speaker { Speaker }
 import ./steps { steps_of }
@@ -23,7 +25,7 @@ var current = Take()
 var drawn_at = 0
 
 live held = @current.held_keys()
-pub live keys_down = @held + mirror.replayed_keys
+pub live keys_down = @held + playback.replayed_keys
 pub live is_recording = not @current.is_empty()
 pub live recorded = timeline.cues(@current.notes(@drawn_at), 0)
 
@@ -36,7 +38,7 @@ pub fn press(grip: Grip, pitch: Pitch, at: F64) {
   if was_down { return }
 
   wait_for_pause.stop()
-  mirror.forget()
+  playback.clear()
   Speaker.press(pitch)
 }
 
@@ -88,14 +90,15 @@ pub fn replay(phrase: Phrase, at: F64) {
 }
 
 pub fn hear_again(at: F64) {
-  if not mirror.can_repeat { return }
+  if not repeats.has_any { return }
   cut_phrase_short(at)
-  mirror.repeat()
+  repeats.play_next()
 }
 
-pub fn interrupt(at: F64) {
+// Ends her phrase with no reply, and silences the mirror.
+pub fn stop_everything(at: F64) {
   cut_phrase_short(at)
-  mirror.interrupt()
+  playback.stop()
 }
 
 // Whatever she's in the middle of playing is kept, though it gets no reply.

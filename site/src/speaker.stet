@@ -13,7 +13,7 @@ pub port Speaker {
   play(voice: Voice, pitch: Pitch, delay: Int, gap: Int, hold: Int)
 
   // Whether a note that `play` was given has yet to end.
-  is_playing() -> Bool
+  has_notes_left() -> Bool
 
   // Silences everything that `play` was given, even if it has yet to begin.
   hush()

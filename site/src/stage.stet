@@ -1,7 +1,7 @@
 // What the shelf and the loom both need to know, so that threads meet and match their sources.
 import ./colors
 import ./library
-import ./mirror
+import ./playback
 import ./shelving
 
 // This is the page's max-width in style.css.
@@ -21,11 +21,11 @@ pub live is_short = @height <= short_window
 pub live shelf = shelving.arrange(library.phrases, @wanted, @sources, @width)
 pub live has_markers = not @shelf.markers.is_empty()
 
-live wanted = @picked + (mirror.latest?.numbers_by_need(mirror.sounded.size) else [])
-live sources = mirror.sounded.map(it => it.source)
+live wanted = @picked + (playback.shown?.numbers_by_need(playback.sounded.size) else [])
+live sources = playback.sounded.map(it => it.source)
 
 // All of the reply counts, so that no color changes while it plays.
-live hues = colors.hues_for(mirror.latest?.reply.notes.map(it => it.source) else [])
+live hues = colors.hues_for(playback.shown?.reply.notes.map(it => it.source) else [])
 
 pub fn hue(number: Int) -> Int { @hues.get(number) else colors.usual_hue(number) }
 

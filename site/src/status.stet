@@ -1,13 +1,14 @@
 // The line that says what's going on, with buttons to hear a reply again and to stop the mirror.
 import ./captions
 import ./library
-import ./mirror
+import ./playback
 import ./playhead
+import ./repeats
 import ./session
 
-live caption = match mirror.latest {
-  _ if mirror.repeating is some(ago) => captions.while_repeating(ago)
-  some(exchange) if mirror.is_playing => captions.while_playing(exchange, playhead.position)
+live caption = match playback.shown {
+  _ if playback.repeating is some(ago) => captions.while_repeating(ago)
+  some(exchange) if playback.is_playing => captions.while_playing(exchange, playhead.position)
   some(exchange) => captions.afterward(exchange, playhead.position)
   none if session.is_recording => "The mirror is listening…"
   none if library.phrases.is_empty() => "Play a few notes, and then pause."
@@ -19,19 +20,19 @@ pub view Status() {
     <p class="caption" role="status">{@caption}</p>
     <button
       class="small again"
-      disabled={not mirror.can_repeat}
+      disabled={not repeats.has_any}
       data-tip="Hear a reply again"
       data-tip-keys="Backspace"
       on.click={session.hear_again(event.time_stamp)}
     >
       "Again"
     </button>
-    if mirror.is_playing {
+    if playback.is_playing {
       <button
         class="small stop"
         data-tip="Or just play over it"
         data-tip-keys="Esc"
-        on.click={mirror.interrupt()}
+        on.click={playback.stop()}
       >
         "Stop"
       </button>

@@ -40,7 +40,7 @@ pub Synth is Speaker {
     schedule(voice, pitch, delay, gap, hold)
   }
 
-  fn is_playing(self) -> Bool { has_notes_left() }
+  fn has_notes_left(self) -> Bool { is_any_unfinished() }
   fn hush(self) { cut_scheduled() }
 }
 
@@ -70,7 +70,7 @@ fn schedule(voice: Voice, pitch: Pitch, delay: Int, gap: Int, hold: Int) {
   @scheduled.push(Scheduled { tone, end })
 }
 
-fn has_notes_left() -> Bool {
+fn is_any_unfinished() -> Bool {
   @scheduled.any(it => it.end > it.tone.damper.context.current_time)
 }
 

@@ -2,12 +2,12 @@
 import icons { Icon }
 import widgets/dialog
 import ./library
-import ./mirror
+import ./playback
 import ./samples
 import ./session
 
 pub live is_inviting =
-  library.phrases.is_empty() and not session.is_recording and mirror.latest is none
+  library.phrases.is_empty() and not session.is_recording and playback.shown is none
 
 fn demonstrate(at: F64) {
   for notes in samples.all { _ = library.keep(notes) }
