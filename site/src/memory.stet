@@ -78,13 +78,19 @@ pub fn Memory.set_favored(edit self, number: Int, is_favored: Bool) {
 
 pub fn Memory.is_out_of_numbers(self) -> Bool { @phrases.last()?.number == Int.max_value() }
 
-// The number that a kept phrase would get from a renumbering.
-pub fn Memory.renumbered(self, number: Int) -> Int { @phrases.count(it => it.number <= number) }
+// The number that a kept phrase gets from a renumbering, which is its place, counting from 1.
+pub fn Memory.renumbered(self, number: Int) -> Int {
+  claim every place, phrase in @phrases {
+    if phrase.number == number { result == place + 1 }
+  }
+
+  @phrases.partition_point(it => it.number <= number)
+}
 
 // A number above all the others. If there's none, the phrases are numbered afresh from 1.
 fn Memory.free_number(edit self) -> Int {
   if @is_out_of_numbers() {
-    @phrases = List.filled_by(@phrases.size, i => Phrase { ..@phrases[i], number: i + 1 })
+    @phrases = @phrases.map(it => Phrase { ..it, number: @renumbered(it.number) })
   }
 
   (@phrases.last()?.number else 0) + 1
