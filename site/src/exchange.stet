@@ -69,18 +69,24 @@ fn answer_cues(notes: [Borrowed], from: Int) -> List<Cue> {
   claim is_played_as(notes, result, from)
 
   held = timeline.cues(notes.map(it => it.note), from)
+  starts = passage_starts(notes)
   List.filled_by(held.size, i => {
-    splice = next_splice(notes, i) else return held[i]
+    splice = starts.first_where(start => start > i) else return held[i]
     Cue { ..held[i], end: min(held[i].end, held[splice].start) }
   })
 }
 
-fn next_splice(notes: [Borrowed], after: Size) -> Int? {
-  for i in after + 1..notes.size {
-    if not notes[i].runs_on_from(notes[i - 1]) { return i }
+// The positions of the notes at which the mirror takes up a passage: its first, and each splice.
+pub fn passage_starts(notes: [Borrowed]) -> List<Int> {
+  claim every i: Int {
+    result.has(i) == ((i == 0 and notes.size > 0) or is_splice(notes, i))
   }
 
-  none
+  claim every later in 0..result.size {
+    every earlier in 0..later { result[earlier] < result[later] }
+  }
+
+  List.filled_by(notes.size, i => i).filter(i => i == 0 or not notes[i].runs_on_from(notes[i - 1]))
 }
 
 // The notes of the reply that have begun by this time.
@@ -105,18 +111,22 @@ pub fn Exchange.pitches_by(self, time: Int) -> List<Pitch> {
 }
 
 // The phrases in this exchange: the call, if it was kept, and the source of each note.
-pub fn Exchange.phrase_numbers(self) -> List<Int> { @numbers_by_need(0) }
+pub fn Exchange.phrase_numbers(self) -> Set<Int> {
+  claim every number: Int {
+    result.has(number) == (@call_number == number or @reply.notes.any(it => it.source == number))
+  }
+
+  var numbers = Set.of(@reply.notes.map(it => it.source))
+  if @call_number is some(number) { numbers.add(number) }
+  numbers
+}
 
 // The phrases in this exchange, most needed first: the call, the sources that have been heard, from
-// the latest back, and then those that are still to come.
+// the latest back, and then those that are still to come. A number may come several times, and its
+// first place is the one that counts.
 pub fn Exchange.numbers_by_need(self, sounded_count: Size) -> List<Int> {
   sources = @reply.notes.map(it => it.source)
   var numbers = sources.first_items(sounded_count).reversed() + sources
   if @call_number is some(number) { numbers.insert(0, number) }
   numbers
-}
-
-// The positions of the notes at which the mirror takes up a passage: its first, and each splice.
-pub fn passage_starts(notes: [Borrowed]) -> List<Int> {
-  List.filled_by(notes.size, i => i).filter(i => i == 0 or not notes[i].runs_on_from(notes[i - 1]))
 }

@@ -38,3 +38,8 @@ test "the shelf needs the call most, and then the source that was heard last" {
   exchange = exchange_of([borrowed(1, 1, 100), borrowed(2, 1, 100), borrowed(3, 1, 100)])
   expect exchange.numbers_by_need(2) == [9, 2, 1, 1, 2, 3]
 }
+
+test "an exchange names its call and each of its sources once" {
+  exchange = exchange_of([borrowed(2, 1, 100), borrowed(1, 1, 100), borrowed(2, 1, 100)])
+  expect exchange.phrase_numbers().keys().sorted() == [1, 2, 9]
+}

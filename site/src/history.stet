@@ -39,7 +39,7 @@ pub fn History.add(edit self, exchange: Exchange, kept: [Phrase]) {
 fn phrases_in(exchange: Exchange, kept: [Phrase]) -> List<Phrase> {
   claim result == kept.filter(it => names(exchange, it.number))
 
-  numbers = Set.of(exchange.phrase_numbers())
+  numbers = exchange.phrase_numbers()
   kept.filter(it => numbers.has(it.number))
 }
 
