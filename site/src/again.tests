@@ -344,8 +344,8 @@ test "on a phone, Again stays put and can be pressed, as can Stop, and the keys 
   tab.resize(width, height)
   (again, keys) = (tab.bounding_box("Again"), tab.bounding_box(role(:group, "Keyboard")))
   expect again.x + again.width <= F64(width) and keys.y + keys.height <= F64(height)
-  for step in ["play", "pause", "end", "Again", "Again", "Stop", "Erase phrase 2", "Again"] {
-    match step {
+  for move in ["play", "pause", "end", "Again", "Again", "Stop", "Erase phrase 2", "Again"] {
+    match move {
       "play" => play(tab, "G")
       "pause" => wait(1300ms)
       "end" => wait(1s)

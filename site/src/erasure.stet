@@ -6,60 +6,55 @@ import ./reply { Reach, compose, composing_ignores_numbers, is_same_music }
 
 // What she does at both mirrors. `place` counts from the oldest of the phrases that both have, and
 // `favor_extra` is for the phrase that only one has.
-type Step =
+type Move =
   | keep(notes: List<Note>)
   | favor(place: Size, is_favored: Bool)
   | erase(place: Size)
   | favor_extra(is_favored: Bool)
 
-// Both start from the same memory. She plays `notes` to just one of them. Then she takes some
-// steps, erases that phrase, and takes some more.
-pub data History { before: Memory, notes: List<Note>, meanwhile: List<Step>, afterward: List<Step> }
+// Both start from the same memory. She plays `notes` to just one of them. Then she makes some
+// moves, erases that phrase, and makes some more.
+pub data Story { before: Memory, notes: List<Note>, meanwhile: List<Move>, afterward: List<Move> }
 
 pub data Mirrors { forgetful: Memory, innocent: Memory }
 
 // Whatever she then plays, the two give the same reply, note for note.
-pub proof fn erased_phrase_has_no_influence(
-  history: History,
-  call: [Note],
-  reach: Reach,
-  seed: Int,
-) {
-  claim if live_through(history) returns mirrors
+pub proof fn erased_phrase_has_no_influence(story: Story, call: [Note], reach: Reach, seed: Int) {
+  claim if live_through(story) returns mirrors
       and compose(mirrors.forgetful.phrases, call, reach, seed) returns one
       and compose(mirrors.innocent.phrases, call, reach, seed) returns other {
     is_same_music(one.notes, other.notes) and one.ending == other.ending
   }
 
-  if live_through(history) returns mirrors {
+  if live_through(story) returns mirrors {
     composing_ignores_numbers(
       mirrors.forgetful.phrases, mirrors.innocent.phrases, call, reach, seed,
     )
   }
 }
 
-pub fn live_through(history: History) -> Mirrors {
+pub fn live_through(story: Story) -> Mirrors {
   claim sound_alike(result.forgetful.phrases, result.innocent.phrases)
 
-  var mirrors = Mirrors { forgetful: history.before, innocent: history.before }
-  _ = mirrors.forgetful.keep(history.notes)
-  var extra = history.before.phrases.size
-  for step in history.meanwhile {
+  var mirrors = Mirrors { forgetful: story.before, innocent: story.before }
+  _ = mirrors.forgetful.keep(story.notes)
+  var extra = story.before.phrases.size
+  for move in story.meanwhile {
     invariant mirrors.differ_only_at(extra)
-      and mirrors.forgetful.phrases[extra].notes == history.notes
+      and mirrors.forgetful.phrases[extra].notes == story.notes
 
-    match step {
-      :favor_extra(is_favored) => take_step(edit mirrors.forgetful, :favor(extra, is_favored))
-      else => extra = mirrors.step_around(extra, step)
+    match move {
+      :favor_extra(is_favored) => make_move(edit mirrors.forgetful, :favor(extra, is_favored))
+      else => extra = mirrors.move_around(extra, move)
     }
   }
 
-  take_step(edit mirrors.forgetful, :erase(extra))
-  for step in history.afterward {
+  make_move(edit mirrors.forgetful, :erase(extra))
+  for move in story.afterward {
     // From here on, only the phrases' numbers can tell the two apart.
     invariant sound_alike(mirrors.forgetful.phrases, mirrors.innocent.phrases)
 
-    mirrors.step_together(step)
+    mirrors.move_together(move)
   }
 
   mirrors
@@ -74,33 +69,33 @@ spec fn Mirrors.differ_only_at(self, extra: Int) -> Bool {
     )
 }
 
-// Takes a step that spares the extra phrase, and returns the place where that is now.
-fn Mirrors.step_around(edit self, extra: Size, step: Step) -> Size {
+// Makes a move that spares the extra phrase, and returns the place where that is now.
+fn Mirrors.move_around(edit self, extra: Size, move: Move) -> Size {
   proved require @differ_only_at(extra)
   claim @differ_only_at(result)
   claim @forgetful.phrases[result].notes == old @forgetful.phrases[extra].notes
 
-  take_step(edit @innocent, step)
-  take_step(edit @forgetful, match step {
+  make_move(edit @innocent, move)
+  make_move(edit @forgetful, match move {
     :favor(place, is_favored) if extra <= place < @forgetful.phrases.size =>
       :favor(place + 1, is_favored)
     :erase(place) if extra <= place < @forgetful.phrases.size => :erase(place + 1)
-    else => step
+    else => move
   })
 
-  if step is :erase(place) and place < extra { extra - 1 } else { extra }
+  if move is :erase(place) and place < extra { extra - 1 } else { extra }
 }
 
-fn Mirrors.step_together(edit self, step: Step) {
+fn Mirrors.move_together(edit self, move: Move) {
   proved require sound_alike(@forgetful.phrases, @innocent.phrases)
   claim sound_alike(@forgetful.phrases, @innocent.phrases)
 
-  take_step(edit @innocent, step)
-  take_step(edit @forgetful, step)
+  make_move(edit @innocent, move)
+  make_move(edit @forgetful, move)
 }
 
-fn take_step(edit memory: Memory, step: Step) {
-  match step {
+fn make_move(edit memory: Memory, move: Move) {
+  match move {
     :keep(notes) => _ = memory.keep(notes)
     :favor(place, is_favored) if place < memory.phrases.size =>
       memory.set_favored(memory.phrases[place].number, is_favored)

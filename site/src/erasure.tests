@@ -4,11 +4,11 @@ fn listed(memory: Memory) -> List<Text> {
   memory.phrases.map(it => "{it.number} {spelled(it.notes)}{if it.is_favored { "*" } else { "" }}")
 }
 
-// The proof would hold of a history in which nothing happened, so this shows that the steps do.
+// The proof would hold of a story in which nothing happened, so this shows that the moves do.
 test "the two mirrors end up with the same phrases, under other numbers" {
   var before = Memory()
   for letters in ["CD", "DE"] { _ = before.keep(tune(letters)) }
-  mirrors = live_through(History {
+  mirrors = live_through(Story {
     before,
     notes: tune("cd"),
     meanwhile: [

@@ -24,7 +24,7 @@ pub view Loom() {
       if playback.shown is some(exchange) { <Answer exchange={exchange}/> }
       for i, cue in @call key i {
         if cue.start <= @time {
-          <Stroke class="called" dash={@scale.dash(cue, @time)}/>
+          <DashLine class="called" dash={@scale.dash(cue, @time)}/>
         }
       }
     </svg>
@@ -36,11 +36,11 @@ pub view Loom() {
 // These are the lines of the treble staff: E, G, B, D and F.
 view Staff() {
   for pitch in [64, 67, 71, 74, 77] {
-    <Stroke class="staff" dash={Dash { left: 0.0, right: 100.0, y: ribbon.y_of(pitch) }}/>
+    <DashLine class="staff" dash={Dash { left: 0.0, right: 100.0, y: ribbon.y_of(pitch) }}/>
   }
 }
 
-view Stroke(dash: Dash, ...line) {
+view DashLine(dash: Dash, ...line) {
   <line x1={dash.left} x2={dash.right} y1={dash.y} y2={dash.y} .../>
 }
 
@@ -48,7 +48,7 @@ view Answer(exchange: Exchange) {
   if playback.sounded.first() is some(opening) {
     <g style.--hue={stage.hue(opening.source)}>
       for i, cue in exchange.matched key i {
-        <Stroke class="matched" dash={@scale.dash(cue, @time)}/>
+        <DashLine class="matched" dash={@scale.dash(cue, @time)}/>
       }
     </g>
   }
@@ -66,7 +66,7 @@ view Thread(cue: Cue, source: Int, source_note: Int) {
     if @source_x is some(x) and @dash.right >= 0.0 {
       <path class="thread" d={ribbon.thread(x, @dash, stage.has_markers, stage.is_short)}/>
     }
-    <Stroke class="borrowed" dash={@dash}/>
+    <DashLine class="borrowed" dash={@dash}/>
   </g>
 }
 

@@ -273,18 +273,18 @@ test "playing a kept phrase in the middle of a new one keeps both, and answers o
 }
 
 // Three pitches are enough for phrases to share passages and to tie.
-type Step = phrase(first: Low, second: Low, third: Low) | erase_oldest | erase_newest
+type Move = phrase(first: Low, second: Low, third: Low) | erase_oldest | erase_newest
 type Low = Int where 0 <= it <= 2
 
 test "whatever she plays and erases, each step that's heard is in a phrase that she has kept" (
-  steps: [Step; 5],
+  moves: [Move; 5],
 ) {
   set_time_limit(120s)
   tab = open_tab("/")
   tab.set_frame_rate(1)
   var kept = List<Text>()
-  for step in steps {
-    match step {
+  for move in moves {
+    match move {
       :phrase(first, second, third) => {
         letters = [first, second, third].map(i => Text("CDE"[i..i + 1])).join("")
         kept.push(letters)
@@ -297,7 +297,7 @@ test "whatever she plays and erases, each step that's heard is in a phrase that 
       }
       _ if kept.is_empty() => {}
       :erase_oldest | :erase_newest => {
-        place = if step == :erase_oldest { 0 } else { kept.size - 1 }
+        place = if move == :erase_oldest { 0 } else { kept.size - 1 }
         tab.click("Erase phrase {tab.texts(css(".listen"))[place]}")
         kept.remove(place)
       }

@@ -227,14 +227,14 @@ fn draw(scores: [Score], context: [Step], previous: Match?, edit rng: random.Rng
   drawn = matches[rng.weighted(weights) else panic("every weight is positive")]
 
   // While phrases agree on the next step, hopping between them would only jumble their rhythms.
-  keys = step_at(scores, drawn).keys
-  found =
-    matches.first_where(it => runs_on(previous, it) and step_at(scores, it).keys == keys) else drawn
+  keys = next_step(scores, drawn).keys
+  found = matches.first_where(it => runs_on(previous, it) and next_step(scores, it).keys == keys)
+    else drawn
   proof whole_steps_come_first(scores, context, found)
-  Choice { step: step_at(scores, found), found }
+  Choice { step: next_step(scores, found), found }
 }
 
-fn step_at(scores: [Score], found: Match) -> read Step { scores[found.phrase].steps[found.next] }
+fn next_step(scores: [Score], found: Match) -> read Step { scores[found.phrase].steps[found.next] }
 
 // Whether this is simply the next step of the same phrase, and so isn't a splice.
 fn runs_on(previous: Match?, found: Match) -> Bool {

@@ -57,7 +57,7 @@ pub fn steps_of(notes: [Note]) -> List<Step> {
 
   var found = List<Step>(), start = 0
   while start < notes.size {
-    step = step_at(notes, start)
+    step = step_starting_at(notes, start)
     start = step.end()
     found.push(step)
   }
@@ -65,7 +65,7 @@ pub fn steps_of(notes: [Note]) -> List<Step> {
   found
 }
 
-fn step_at(notes: [Note], start: Size) -> Step {
+fn step_starting_at(notes: [Note], start: Size) -> Step {
   require start < notes.size
   claim result.start == start and is_whole_step(notes, result)
 
