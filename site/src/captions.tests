@@ -1,5 +1,5 @@
 import ./reply { compose }
-import ./tunes { phrases_of, tune }
+import ./tunes { ladder, phrases_of, tune }
 
 fn exchange_of(kept: [Str], call: Str) -> Exchange {
   Exchange(tune(call), none, compose(phrases_of(kept), tune(call), :three, 1), 1200)
@@ -64,10 +64,9 @@ test "a chord that nothing follows is named from its lowest key up" {
 }
 
 test "more than six sources are only counted" {
-  scale = ["CD", "DE", "EF", "FG", "GA", "AB", "Bc", "cd", "de", "ef"]
   (call, credit) =
     each(("C", "10 phrases"), ("F", "7 phrases"), ("G", "phrases 5, 6, 7, 8, 9 and 10"))
-  expect closing(scale, call).starts_with("The mirror borrowed from {credit}. It stopped at F5")
+  expect closing(ladder, call).starts_with("The mirror borrowed from {credit}. It stopped at F5")
 }
 
 test "a source counts once, however often it's borrowed from" {

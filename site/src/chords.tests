@@ -3,6 +3,7 @@ import test_tabs { BrowserTab, css, open_tab, wait }
 import ./listener { Listener }
 import ./player {
   caption, notes_of, open_with, open_with_notes, open_with_text, play, play_notes, shelved,
+  wait_for_timed_reply,
 }
 import ./speaker { Speaker }
 import ./tunes { timed }
@@ -34,10 +35,7 @@ test "a chord is recognized in any order, and answered with whole chords" {
   tab = open_with(["[CEG][AFc][dBG]"])
   expect dots(tab) == "G K"
   play(tab, "[GCE]")
-
-  // The listener reads the test's clock, which keeps up with the page's only over short waits.
-  tab.set_frame_rate(100)
-  for _ in 0..220 { wait(10ms) }
+  wait_for_timed_reply(tab)
   expect Speaker.timed_reply()
     == "A4 0-200, F4 10-210, C5 20-220, D5 320-520, B4 330-530, G4 340-540"
   expect tab.count(css(".loom .thread")) == 6 and tab.count(css(".shelf .thread")) == 6

@@ -1,15 +1,9 @@
-import ./tunes { spelled, tune }
-
-fn listed(memory: Memory) -> List<Text> {
-  memory.phrases.map(it => "{it.number} {spelled(it.notes)}{if it.is_favored { "*" } else { "" }}")
-}
+import ./tunes { listed, memory_of, spelled, tune }
 
 // The proof would hold of a story in which nothing happened, so this shows that the moves do.
 test "the two mirrors end up with the same phrases, under other numbers" {
-  var before = Memory()
-  for letters in ["CD", "DE"] { _ = before.keep(tune(letters)) }
   mirrors = live_through(Story {
-    before,
+    before: memory_of(["CD", "DE"]),
     notes: tune("cd"),
     meanwhile: [
       :keep(tune("EF")), :keep(tune("FG")), :erase(0), :favor_extra(true), :favor(1, true),
@@ -25,8 +19,7 @@ test "the two mirrors end up with the same phrases, under other numbers" {
 // standard deviations wide on either side.
 test "an erased phrase can change where Undo puts another, but not the odds of any reply" {
   has_heard_extra = each(true, false)
-  var memory = Memory()
-  for letters in ["CDE", "FDGA"] { _ = memory.keep(tune(letters)) }
+  var memory = memory_of(["CDE", "FDGA"])
   extra: Int? = if has_heard_extra { memory.keep(tune("DB")) } else { none }
   undone = copy memory.phrases[1]
   memory.erase(2)

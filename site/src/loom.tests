@@ -1,24 +1,21 @@
 import test_tabs { BrowserTab, css, wait }
+import ./drawing { note_group, number_in, thread_of }
 import ./listener { Listener }
 import ./player { open_with, play, saved_text, shelved }
 import ./speaker { Speaker }
 
 with test_tabs, Speaker = Listener {}
 
-// A thread's path is "M x 0 C … x y", in percentages of the loom. This gives both x's in pixels.
-fn thread_ends(tab: BrowserTab, nth: Int) -> (F64, F64) {
-  path =
-    tab.attribute(css(".loom g:nth-of-type({nth + 1}) .thread"), "d") else panic("it has no path")
-  numbers = path.words().list().filter_map(word => word.to_float())
-  loom = tab.bounding_box(css(".loom"))
-  (loom.x + numbers[0] * loom.width / 100.0, loom.x + numbers[6] * loom.width / 100.0)
+// Where the thread of this note begins and ends, in pixels from the left.
+fn thread_ends(tab: BrowserTab, note: Int) -> (F64, F64) {
+  (thread, loom) = (thread_of(tab, note), tab.bounding_box(css(".loom")))
+  (loom.x + thread.top_x * loom.width / 100.0, loom.x + thread.end_x * loom.width / 100.0)
 }
 
-// Where a line of a picture begins, in pixels.
-fn start_of(tab: BrowserTab, picture: Str, line: Str) -> F64 {
-  box = tab.bounding_box(css(picture))
-  percent = tab.attribute(css("{picture} {line}"), "x1")?.to_float() else panic("it has no x1")
-  box.x + percent * box.width / 100.0
+// Where this note of the reply begins, in pixels from the left.
+fn start_of(tab: BrowserTab, note: Int) -> F64 {
+  box = tab.bounding_box(css(".loom svg"))
+  box.x + number_in(tab, "{note_group(note)} .borrowed", "x1") * box.width / 100.0
 }
 
 test "each thread joins a note of the reply to the very note that it was borrowed from" {
@@ -35,9 +32,9 @@ test "each thread joins a note of the reply to the very note that it was borrowe
   sources = [(1, 6.0 / 11.0), (1, 9.0 / 11.0), (3, 9.0 / 14.0), (3, 12.0 / 14.0)]
   for i, (number, share) in sources {
     card = tab.bounding_box(css("[aria-label='Phrase {number}'] .roll"))
-    (top, bottom) = thread_ends(tab, i + 1)
+    (top, bottom) = thread_ends(tab, i)
     expect (top - (card.x + card.width * (0.13 + 0.74 * share))).abs() < 1.0
-    expect (bottom - start_of(tab, ".loom svg", "g:nth-of-type({i + 2}) .borrowed")).abs() < 1.0
+    expect (bottom - start_of(tab, i)).abs() < 1.0
   }
 }
 
@@ -50,10 +47,9 @@ test "notes appear as they sound, in their source's color and under its number" 
   expect tab.name_of(css(".lending")) == "Phrase 1"
   wait(5s)
   expect tab.texts(css(".source")) == ["1", "2"] and tab.count(css(".lending")) == 0
-  for (nth, number) in [(2, 1), (3, 1), (4, 2), (5, 2)] {
+  for note, number in [1, 1, 2, 2] {
     card = "[aria-label='Phrase {number}']"
-    expect tab.attribute(css(".loom g:nth-of-type({nth})"), "style")
-      == tab.attribute(css(card), "style")
+    expect tab.attribute(css(note_group(note)), "style") == tab.attribute(css(card), "style")
     expect tab.count(css("{card} .lent")) == 2
   }
 }
@@ -123,9 +119,9 @@ test "each note of a chord has its own thread, to its own note on the card" {
   expect tab.count(css(".loom .thread")) == 3
   card = tab.bounding_box(css("[aria-label='Phrase 1'] .roll"))
   for i, start in [620.0, 630.0, 640.0] {
-    (top, bottom) = thread_ends(tab, i + 1)
+    (top, bottom) = thread_ends(tab, i)
     expect (top - (card.x + card.width * (0.13 + 0.74 * start / 840.0))).abs() < 0.5
-    expect (bottom - start_of(tab, ".loom svg", "g:nth-of-type({i + 2}) .borrowed")).abs() < 0.5
+    expect (bottom - start_of(tab, i)).abs() < 0.5
   }
 }
 
@@ -146,19 +142,15 @@ test "an erasure takes the reply off the loom" {
   expect tab.count(css(".thread")) == 0 and tab.count(css(".borrowed")) == 0
 }
 
-fn number_in(tab: BrowserTab, selector: Str, attribute: Str) -> Text {
-  tab.attribute(css(selector), attribute)?.to_float()?.to_fixed(1) else "none"
-}
-
 // The ribbon shows 6.4 seconds from 4% to 96%, and the reply's notes begin 1.7, 2, 2.3 and 2.6
 // seconds in. Its 17 semitones go from 86% up to 36%.
 test "each note and label of a reply is drawn at its own time and pitch" {
   tab = open_with(["CDEF", "AEFGB"])
   play(tab, "CD")
   wait(5s)
-  notes = [2, 3, 4, 5].map(nth => ".loom g:nth-of-type({nth}) .borrowed")
-  expect notes.map(it => number_in(tab, it, "x1")) == ["28.4", "32.8", "37.1", "41.4"]
-  expect notes.map(it => number_in(tab, it, "y1")) == ["74.2", "71.3", "65.4", "53.6"]
+  notes = List.filled_by(4, note => "{note_group(note)} .borrowed")
+  expect notes.map(it => number_in(tab, it, "x1").to_fixed(1)) == ["28.4", "32.8", "37.1", "41.4"]
+  expect notes.map(it => number_in(tab, it, "y1").to_fixed(1)) == ["74.2", "71.3", "65.4", "53.6"]
   expect (tab.attribute(css(".source", text: "2"), "style") else "").contains("37.06")
 }
 
@@ -168,7 +160,7 @@ test "a card lights the notes that it lent, and carries their threads to its edg
   play(tab, "CD")
   wait(5s)
   card = "[aria-label='Phrase 2']"
-  expect number_in(tab, "{card} .thread:nth-of-type(4)", "x1") == "60.6"
-  expect number_in(tab, "{card} .lent:nth-of-type(5)", "x1") == "60.6"
-  expect number_in(tab, "{card} .lent:nth-of-type(7)", "x1") == "76.4"
+  expect number_in(tab, "{card} .thread:nth-of-type(4)", "x1").to_fixed(1) == "60.6"
+  expect number_in(tab, "{card} .lent:nth-of-type(5)", "x1").to_fixed(1) == "60.6"
+  expect number_in(tab, "{card} .lent:nth-of-type(7)", "x1").to_fixed(1) == "76.4"
 }

@@ -1,15 +1,5 @@
 import json
-import ./tunes { spelled, tune }
-
-fn memory_of(tunes: [Str]) -> Memory {
-  var memory = Memory()
-  for letters in tunes { _ = memory.keep(tune(letters)) }
-  memory
-}
-
-fn listed(memory: Memory) -> List<Text> {
-  memory.phrases.map(it => "{it.number} {spelled(it.notes)}{if it.is_favored { "*" } else { "" }}")
-}
+import ./tunes { listed, memory_of, tune }
 
 test "phrases keep their numbers when another is erased" {
   var memory = memory_of(["CD", "EF", "GA"])

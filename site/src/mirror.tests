@@ -1,16 +1,16 @@
 import test_tabs { css, open_tab, role, wait }
 import ./listener { Listener }
-import ./notes { Millis, Note, Pitch }
-import ./player { caption, notes_of, open_with, open_with_notes, play, saved_text, shelved }
+import ./notes { Millis, Pitch }
+import ./player {
+  caption, notes_of, open_with, open_with_notes, play, saved_text, shelved, wait_for_timed_reply,
+}
 import ./speaker { Speaker }
+import ./tunes { overlapping, timed }
 
 with test_tabs, Speaker = Listener {}
 
-// To the call "CD", these two give E and F from the first, and then G and B from the second.
-const tunes: List<Str> = ["CDEF", "AEFGB"]
-
 test "at a pause the mirror carries on, and says where each passage is from" {
-  tab = open_with(tunes)
+  tab = open_with(overlapping)
   play(tab, "CD")
   wait(1100ms)
   expect Speaker.reply() == "" and caption(tab) == "The mirror is listening…"
@@ -40,10 +40,7 @@ test "the reply has the rhythm that she played" {
   }
 
   play(tab, "C")
-
-  // The listener reads the test's clock, which keeps up with the page's only over short waits.
-  tab.set_frame_rate(100)
-  for _ in 0..220 { wait(10ms) }
+  wait_for_timed_reply(tab)
   notes = Speaker.mirrored
   expect notes.map(it => (it.name, (it.start - notes[0].start).ms(), it.hold)) == [
     ("D4", 0, 400),
@@ -53,19 +50,15 @@ test "the reply has the rhythm that she played" {
 }
 
 // Each note of the reply to D4 alone, with its start and end. A phrase's are (pitch, gap, hold).
-fn timed_reply(phrases: [List<(Pitch, Millis, Millis)>]) -> Text {
-  tab = open_with_notes(phrases.map(notes => {
-    notes.map(((pitch, gap, hold)) => Note { pitch, gap, hold })
-  }))
-
+fn reply_from(phrases: [List<(Pitch, Millis, Millis)>]) -> Text {
+  tab = open_with_notes(phrases.map(notes => timed(notes)))
   play(tab, "D")
-  tab.set_frame_rate(100)
-  for _ in 0..220 { wait(10ms) }
+  wait_for_timed_reply(tab)
   Speaker.timed_reply()
 }
 
 test "a whole chord is let go at a splice" {
-  expect timed_reply([
+  expect reply_from([
     [(62, 300, 200), (60, 300, 3000), (64, 10, 3000), (67, 10, 3000)],
     [(67, 300, 200), (69, 300, 200), (71, 300, 200)],
   ]) == "C4 0-320, E4 10-320, G4 20-320, A4 320-520, B4 620-820"
@@ -75,14 +68,14 @@ test "a held bass note is let go at a splice, and no splice leads into the middl
   (gap, reply) =
     each((300, "C4 0-600, E4 300-500, F4 600-1100, A4 610-1110"), (60, "C4 0-3000, E4 300-500"))
 
-  expect timed_reply([
+  expect reply_from([
     [(62, 300, 200), (60, 300, 3000), (64, 300, 200)],
     [(64, 300, 200), (65, gap, 500), (69, 10, 500)],
   ]) == reply
 }
 
 test "a splice into a slide lets go of the held notes, though it comes within 60 ms" {
-  expect timed_reply([
+  expect reply_from([
     [(62, 300, 200), (60, 300, 3000), (64, 300, 200)],
     [(64, 0, 40), (65, 40, 500)],
   ]) == "C4 0-340, E4 300-340, F4 340-840"
@@ -153,7 +146,7 @@ test "a starred phrase wins most ties, until its star is taken off" {
 }
 
 test "a reply can be cut short by a note, Escape, Stop, an erasure, or an erasure in another tab" {
-  tab = open_with(tunes)
+  tab = open_with(overlapping)
   other = open_tab("/")
   play(tab, "CD")
   wait(1600ms)
@@ -170,7 +163,7 @@ test "a reply can be cut short by a note, Escape, Stop, an erasure, or an erasur
 }
 
 test "Escape stops a reply while the tooltip that recommends it is showing" {
-  tab = open_with(tunes)
+  tab = open_with(overlapping)
   play(tab, "C")
   wait(1300ms)
   tab.hover("Stop")
@@ -209,7 +202,7 @@ test "one Escape stops the mirror, whatever she's pointing at, has focused or ha
 }
 
 test "a stopped reply credits only what was heard" {
-  tab = open_with(tunes)
+  tab = open_with(overlapping)
   play(tab, "CD")
   wait(1600ms)
   tab.click("Stop")
@@ -218,7 +211,7 @@ test "a stopped reply credits only what was heard" {
 }
 
 test "a phrase that's erased during the pause isn't in the reply" {
-  tab = open_with(tunes)
+  tab = open_with(overlapping)
   play(tab, "CD")
   tab.click("Erase phrase 2")
   wait(5s)
@@ -226,7 +219,7 @@ test "a phrase that's erased during the pause isn't in the reply" {
 }
 
 test "a tab that slept through an erasure in another doesn't borrow from that phrase" {
-  tab = open_with(tunes)
+  tab = open_with(overlapping)
   tab.hide()
   tab.store(:unsent, "phrases", saved_text(["CDEF"]), is_heard: false)
   tab.show()
@@ -237,7 +230,7 @@ test "a tab that slept through an erasure in another doesn't borrow from that ph
 }
 
 test "leaving the tab and coming back doesn't stop a reply" {
-  tab = open_with(tunes)
+  tab = open_with(overlapping)
   play(tab, "CD")
   wait(1300ms)
   tab.hide()
@@ -247,7 +240,7 @@ test "leaving the tab and coming back doesn't stop a reply" {
 }
 
 test "a kept phrase can be played again for a reply, and isn't kept twice" {
-  tab = open_with(tunes)
+  tab = open_with(overlapping)
   tab.click("Play phrase 1")
   wait(5s)
   expect Speaker.heard
@@ -256,7 +249,7 @@ test "a kept phrase can be played again for a reply, and isn't kept twice" {
 }
 
 test "playing a kept phrase hushes the reply that's under way" {
-  tab = open_with(tunes)
+  tab = open_with(overlapping)
   play(tab, "CD")
   wait(1300ms)
   tab.click("Play phrase 2")
@@ -264,7 +257,7 @@ test "playing a kept phrase hushes the reply that's under way" {
 }
 
 test "playing a kept phrase in the middle of a new one keeps both, and answers only the first" {
-  tab = open_with(tunes)
+  tab = open_with(overlapping)
   play(tab, "CD")
   tab.click("Play phrase 1")
   tab.click("Play phrase 1")

@@ -28,6 +28,13 @@ pub fn steady_keys(tab: BrowserTab) {
   if tab.count(css(":focus")) == 0 { tab.focus(css(".shelf")) }
 }
 
+// Waits through the usual pause and a second of the reply. The listener times each note by the
+// test's clock, which keeps up with the page's only over short waits.
+pub fn wait_for_timed_reply(tab: BrowserTab) {
+  tab.set_frame_rate(100)
+  for _ in 0..220 { wait(10ms) }
+}
+
 // What the browser holds when these phrases are kept, numbered from 1.
 pub fn saved_text(tunes: [Str]) -> Text { saved_notes(tunes.map(letters => tune(letters))) }
 

@@ -1,8 +1,10 @@
 // Compares repeats with what was heard and shown the first time.
 import test_tabs { BrowserTab, css, wait }
+import ./drawing { thread_of }
 import ./listener { Listener }
 import ./player { caption, open_with, play }
 import ./speaker { Speaker }
+import ./tunes { ladder }
 
 with test_tabs, Speaker = Listener {}
 
@@ -12,8 +14,8 @@ fn picture(tab: BrowserTab) -> Text {
     selector => "{selector} {tab.count(css(selector))}"
   )
   threads = List.filled_by(tab.count(css(".loom .thread")), i => {
-    path = tab.attribute(css(".loom g:nth-of-type({i + 2}) .thread"), "d") else panic("no path")
-    Text(path.cut_text(" V ").0.cut_text(" C ").0)
+    thread = thread_of(tab, i)
+    "{thread.top_x},{thread.top_y}"
   })
 
   struck = tab.attribute(css(".struck"), "data-note") else panic("it has no name")
@@ -34,7 +36,7 @@ fn pictures(tab: BrowserTab) -> List<Text> {
 }
 
 test "the hands, threads, markers and highlights of a repeat move as they did the first time" {
-  tab = open_with(["CD", "DE", "EF", "FG", "GA", "AB", "Bc", "cd", "de", "ef"])
+  tab = open_with(ladder)
   tab.set_frame_rate(20)
   tab.resize(390, 760)
   play(tab, "C")

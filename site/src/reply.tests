@@ -126,7 +126,7 @@ test "a chord of every key is borrowed whole" {
 // With so few pitches, phrases often share passages.
 type Low = Int where 60 <= it <= 62
 
-fn memory_of(tunes: [List<Low>]) -> Memory {
+fn memory_with_stars(tunes: [List<Low>]) -> Memory {
   var memory = Memory()
   for i, lows in tunes {
     number = memory.keep(lows.map(pitch => Note { pitch, gap: 100 * lows.size % 900, hold: 90 }))
@@ -144,9 +144,9 @@ test "after an erasure, replies are those of a mirror that never heard the phras
   reach: Reach,
   seed: Int,
 ) {
-  var forgetful = memory_of(earlier + [erased] + later)
+  var forgetful = memory_with_stars(earlier + [erased] + later)
   forgetful.erase(earlier.size + 1)
-  innocent = memory_of(earlier + later)
+  innocent = memory_with_stars(earlier + later)
 
   heard = call.map(pitch => Note { pitch, gap: 300, hold: 200 })
   after_erasing = compose(forgetful.phrases, heard, reach, seed)

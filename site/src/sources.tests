@@ -1,22 +1,17 @@
 // Follows each thread of a reply to its source, when there are more sources than cards.
 import test_tabs { BoundingBox, BrowserTab, css, role, wait }
+import ./drawing { ThreadPath, note_group, number_in, thread_of }
 import ./listener { Listener }
 import ./notes { Millis, Note, Pitch, pitch_name }
 import ./player { open_with, open_with_notes, play, shelved }
 import ./speaker { Speaker }
+import ./tunes { ladder }
 
 with test_tabs, Speaker = Listener {}
-
-// To the call "C", these give a scale with one note from each in turn.
-const steps: List<Str> = ["CD", "DE", "EF", "FG", "GA", "AB", "Bc", "cd", "de", "ef"]
 
 // A source's card if it has one, and otherwise its marker.
 fn place_of(number: Int) -> Text {
   css(".shelf :is([aria-label='Phrase {number}'], [aria-label='Show phrase {number}'])")
-}
-
-fn number_in(tab: BrowserTab, selector: Str, attribute: Str) -> F64 {
-  tab.attribute(css(selector), attribute)?.to_float() else panic("it has no {attribute}")
 }
 
 // Each note that's in view has a thread from the part of it that shows to its own source. `sources`
@@ -26,20 +21,18 @@ fn expect_threads(tab: BrowserTab, sources: [Int]) {
   loom = tab.bounding_box(css(".loom"))
   painted = painted_markers(tab)
   for i, source in sources {
-    group = ".loom g:nth-of-type({i + 2})"
-    note = "{group} .borrowed"
+    note = "{note_group(i)} .borrowed"
     if number_in(tab, note, "x2") < 0.0 { continue }
-    expect tab.count(css("{group} .thread")) == 1
-    path = tab.attribute(css("{group} .thread"), "d") else panic("it has no path")
-    numbers = path.words().list().filter_map(word => word.to_float())
-    [top_x, top_y, .., x, y] = numbers else { panic("it has no ends") }
-
-    expect (x - max(number_in(tab, note, "x1"), 0.0)).abs() < 0.01
-    expect (y - number_in(tab, note, "y1")).abs() < 0.01
+    expect tab.count(css("{note_group(i)} .thread")) == 1
+    thread = thread_of(tab, i)
+    expect (thread.end_x - max(number_in(tab, note, "x1"), 0.0)).abs() < 0.01
+    expect (thread.end_y - number_in(tab, note, "y1")).abs() < 0.01
     place = tab.bounding_box(place_of(source))
-    expect place.x < loom.x + top_x * loom.width / 100.0 < place.x + place.width
-    expect place.y - 0.1 < loom.y + top_y * loom.height / 100.0 < place.y + place.height + 0.1
-    expect_to_pass(numbers, loom, painted.filter(marker => not marker.overlaps(place)))
+    (x, y) =
+      (loom.x + thread.top_x * loom.width / 100.0, loom.y + thread.top_y * loom.height / 100.0)
+    expect place.x < x < place.x + place.width
+    expect place.y - 0.1 < y < place.y + place.height + 0.1
+    expect_to_pass(thread, loom, painted.filter(marker => not marker.overlaps(place)))
   }
 }
 
@@ -54,12 +47,11 @@ fn painted_markers(tab: BrowserTab) -> List<BoundingBox> {
 }
 
 // The thread hangs clear of these markers, and the points that steer its curve are all below them.
-fn expect_to_pass(path: [F64], loom: BoundingBox, others: [BoundingBox]) {
+fn expect_to_pass(thread: ThreadPath, loom: BoundingBox, others: [BoundingBox]) {
   for marker in others {
-    [top_x, _, turn_y, _, first_y, _, second_y, _, end_y] = path else panic("it doesn't hang")
-    x = loom.x + top_x * loom.width / 100.0
+    x = loom.x + thread.top_x * loom.width / 100.0
     expect marker.width > 3.0 and (x < marker.x - 1.5 or x > marker.x + marker.width + 1.5)
-    highest = min(min(turn_y, first_y), min(second_y, end_y))
+    highest = thread.curve_top else panic("it doesn't hang")
     expect loom.y + highest * loom.height / 100.0 > marker.y + marker.height + 3.0
   }
 }
@@ -83,7 +75,7 @@ fn expect_legible_labels(tab: BrowserTab) {
 test "a reply from ten phrases has ten threads, and the keys stay where they were" {
   set_time_limit(120s)
   (width, height) = each((390, 760), (844, 390), (1280, 800))
-  tab = open_with(steps)
+  tab = open_with(ladder)
   tab.set_frame_rate(4)
   tab.resize(width, height)
   keys = tab.bounding_box(role(:group, "Keyboard"))
@@ -101,7 +93,7 @@ test "a reply from ten phrases has ten threads, and the keys stay where they wer
 // Straight down, the thread of phrase 7 would run through the second marker.
 test "a card's thread slants to a gap between the markers, and goes on from there unbroken" {
   set_time_limit(120s)
-  tab = open_with(steps)
+  tab = open_with(ladder)
   tab.set_frame_rate(4)
   tab.resize(390, 760)
   play(tab, "C")
@@ -111,8 +103,7 @@ test "a card's thread slants to a gap between the markers, and goes on from ther
   gap = tab.bounding_box("Show phrase 3").x
   expect number_in(tab, "{roll} .thread", "x1") == number_in(tab, "{roll} .lent", "x1")
   expect (card.x + number_in(tab, "{roll} .thread", "x2") * card.width / 100.0 - gap).abs() < 0.5
-  path = tab.attribute(css(".loom g:nth-of-type(8) .thread"), "d") else panic("it has no path")
-  expect path.starts_with("M {(gap / 3.9).to_fixed(1)}")
+  expect thread_of(tab, 6).top_x.to_fixed(2).starts_with((gap / 3.9).to_fixed(1))
 
   // The full list has no markers to avoid.
   tab.click("10 phrases")
@@ -124,7 +115,7 @@ fn markers(tab: BrowserTab) -> Text { tab.texts(css(".marker")).join(" ") }
 
 // This returns when B4, from phrase 6, has begun.
 fn halfway_up_the_scale() -> BrowserTab {
-  tab = open_with(steps)
+  tab = open_with(ladder)
   tab.set_frame_rate(20)
   tab.resize(390, 760)
   play(tab, "C")
@@ -247,7 +238,7 @@ fn hue_of(tab: BrowserTab, target: Str) -> Text {
   style.cut_text("--hue:").1?.cut(';').0.trim() else panic("it has no hue")
 }
 
-fn hue_of_note(tab: BrowserTab, i: Int) -> Text { hue_of(tab, css(".loom g:nth-of-type({i + 2})")) }
+fn hue_of_note(tab: BrowserTab, i: Int) -> Text { hue_of(tab, css(note_group(i))) }
 
 test "phrases 1 and 12 have different colors in a reply that borrows from both" {
   var tunes: List<Str> = List.filled(12, "AB")

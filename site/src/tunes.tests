@@ -1,8 +1,15 @@
 // Helpers that let a test write a tune as letters. Capitals are the lower octave, as in "CDEFGABc".
 // A chord is in square brackets, in the order that its notes land.
+import ./memory { Memory }
 import ./notes { Millis, Note, Phrase, Pitch }
 
 const letters = "C.D.EF.G.A.Bc.d.ef"
+
+// To the call "CD", these two give E and F from the first, and then G and B from the second.
+pub const overlapping: List<Str> = ["CDEF", "AEFGB"]
+
+// To the call "C", these give a scale with one note from each in turn.
+pub const ladder: List<Str> = ["CD", "DE", "EF", "FG", "GA", "AB", "Bc", "cd", "de", "ef"]
 
 pub fn pitches(letters_played: Str) -> List<Pitch> {
   letters_played.bytes.map(letter => 60 + (letters.find(letter) else panic("there's no such key")))
@@ -33,4 +40,15 @@ pub fn spelled(notes: [Note]) -> Text {
 // The phrases are numbered from 1.
 pub fn phrases_of(tunes: [Str]) -> List<Phrase> {
   List.filled_by(tunes.size, i => Phrase { number: i + 1, notes: tune(tunes[i]) })
+}
+
+pub fn memory_of(tunes: [Str]) -> Memory {
+  var memory = Memory()
+  for letters_played in tunes { _ = memory.keep(tune(letters_played)) }
+  memory
+}
+
+// Each phrase's number and notes, with a * if it's favored.
+pub fn listed(memory: Memory) -> List<Text> {
+  memory.phrases.map(it => "{it.number} {spelled(it.notes)}{if it.is_favored { "*" } else { "" }}")
 }
