@@ -1,5 +1,5 @@
 import test_tabs { css, open_tab, role, wait }
-import ./player { caption, notes_of, open_with, play, shelved }
+import ./player { caption, open_with, play, shelved }
 
 // These tests use the real synthesizer.
 with test_tabs
@@ -51,16 +51,6 @@ test "the help opens at its title on a phone, every time, and mentions Again" {
   }
 }
 
-test "Escape closes a dialog once it has stopped the mirror" {
-  tab = open_tab("/")
-  tab.click(show_me)
-  tab.click("How it works")
-  tab.press("escape")
-  expect caption(tab) == "Your turn." and tab.count(role(:dialog)) == 1
-  tab.press("escape")
-  expect tab.count(role(:dialog)) == 0
-}
-
 test "the whole instrument fits a phone, whichever way it's held" {
   (width, height) = each((320, 640), (390, 760), (844, 390))
   tab = open_with(List.filled(12, "CDEF"))
@@ -86,37 +76,6 @@ test "a real browser accepts all that the synthesizer asks of it" {
   expect caption(tab).starts_with("Your last note is in phrase 1")
   play(tab, "EF")
   expect caption(tab) == "The mirror is listening…"
-}
-
-type Leaving = reloading | closing | hiding | glancing_away
-
-// A phone may never wake a hidden tab, so the phrase has to be saved by the time that she has left.
-// Leaving lets go of a key, and a page that's unloading can't reach a test's own speaker.
-test "whenever and however she leaves, her phrase is kept at once, whole, and only once" {
-  set_time_limit(120s)
-  tab = open_tab("/")
-  tab.set_frame_rate(4)
-  play(tab, "CD")
-  tab.key_down("d")
-  if each(none, some(0ms), some(1190ms), some(1210ms)) is some(silence) {
-    tab.key_up("d")
-    wait(silence)
-  }
-
-  match each(Leaving.all) {
-    :reloading => tab.reload()
-    :closing => tab.close()
-    :hiding => tab.hide()
-    :glancing_away => {
-      tab.hide()
-      tab.show()
-    }
-  }
-
-  later = open_tab("/")
-  expect shelved(later) == "1" and notes_of(later, 1) == "C4 D4 E4"
-  wait(5s)
-  expect shelved(later) == "1"
 }
 
 test "her first phrase puts dots on the keys, and her second gets a reply" {

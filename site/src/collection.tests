@@ -34,14 +34,6 @@ test "erasing everything asks first, and then the mirror knows nothing" {
   expect Speaker.reply() == "" and tab.is_visible("0 phrases")
 }
 
-test "a key that's held as a dialog opens doesn't stick" {
-  tab = open_with(["CDE"])
-  tab.key_down("a")
-  tab.click("1 phrase")
-  tab.key_up("a")
-  expect Speaker.heard == ["press C4", "release C4"]
-}
-
 test "erasing everything stops a reply that's under way" {
   tab = open_with(["CDEF"])
   play(tab, "C")

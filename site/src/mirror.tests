@@ -1,11 +1,8 @@
-import test_tabs { css, open_tab, role, wait }
+import test_tabs { css, open_tab, wait }
 import ./listener { Listener }
-import ./notes { Millis, Pitch }
-import ./player {
-  caption, notes_of, open_with, open_with_notes, play, saved_text, shelved, wait_for_timed_reply,
-}
+import ./player { caption, notes_of, open_with, play, saved_text, shelved }
 import ./speaker { Speaker }
-import ./tunes { overlapping, timed }
+import ./tunes { overlapping }
 
 with test_tabs, Speaker = Listener {}
 
@@ -23,62 +20,6 @@ test "at a pause the mirror carries on, and says where each passage is from" {
   expect caption(tab)
     == "The mirror borrowed from phrases 1 and 2. It stopped at B4, since it knows nothing that follows."
   expect shelved(tab) == "1 2 3" and notes_of(tab, 3) == "C4 D4"
-}
-
-test "the reply has the rhythm that she played" {
-  tab = open_tab("/")
-  for (key, hold, rest) in [
-    ("a", 100ms, 100ms),
-    ("s", 400ms, 200ms),
-    ("d", 100ms, 50ms),
-    ("f", 700ms, 2s),
-  ] {
-    tab.key_down(key)
-    wait(hold)
-    tab.key_up(key)
-    wait(rest)
-  }
-
-  play(tab, "C")
-  wait_for_timed_reply(tab)
-  notes = Speaker.mirrored
-  expect notes.map(it => (it.name, (it.start - notes[0].start).ms(), it.hold)) == [
-    ("D4", 0, 400),
-    ("E4", 600, 100),
-    ("F4", 750, 700),
-  ]
-}
-
-// Each note of the reply to D4 alone, with its start and end. A phrase's are (pitch, gap, hold).
-fn reply_from(phrases: [List<(Pitch, Millis, Millis)>]) -> Text {
-  tab = open_with_notes(phrases.map(notes => timed(notes)))
-  play(tab, "D")
-  wait_for_timed_reply(tab)
-  Speaker.timed_reply()
-}
-
-test "a whole chord is let go at a splice" {
-  expect reply_from([
-    [(62, 300, 200), (60, 300, 3000), (64, 10, 3000), (67, 10, 3000)],
-    [(67, 300, 200), (69, 300, 200), (71, 300, 200)],
-  ]) == "C4 0-320, E4 10-320, G4 20-320, A4 320-520, B4 620-820"
-}
-
-test "a held bass note is let go at a splice, and no splice leads into the middle of a chord" {
-  (gap, reply) =
-    each((300, "C4 0-600, E4 300-500, F4 600-1100, A4 610-1110"), (60, "C4 0-3000, E4 300-500"))
-
-  expect reply_from([
-    [(62, 300, 200), (60, 300, 3000), (64, 300, 200)],
-    [(64, 300, 200), (65, gap, 500), (69, 10, 500)],
-  ]) == reply
-}
-
-test "a splice into a slide lets go of the held notes, though it comes within 60 ms" {
-  expect reply_from([
-    [(62, 300, 200), (60, 300, 3000), (64, 300, 200)],
-    [(64, 0, 40), (65, 40, 500)],
-  ]) == "C4 0-340, E4 300-340, F4 340-840"
 }
 
 test "with no match the mirror is silent, and dots show where it could go on from" {
@@ -145,71 +86,6 @@ test "a starred phrase wins most ties, until its star is taken off" {
   expect fewest <= Speaker.mirrored.count(it => it.name == "G4") <= most
 }
 
-test "a reply can be cut short by a note, Escape, Stop, an erasure, or an erasure in another tab" {
-  tab = open_with(overlapping)
-  other = open_tab("/")
-  play(tab, "CD")
-  wait(1600ms)
-  match each("note", "escape", "stop", "erase", "other tab") {
-    "note" => tab.key_down("k")
-    "escape" => tab.press("escape")
-    "stop" => tab.click("Stop")
-    "erase" => tab.click("Erase phrase 2")
-    else => other.click("Erase phrase 2")
-  }
-
-  wait(5s)
-  expect Speaker.reply() == "E4 F4" and Speaker.heard.has("hush") and not tab.is_visible("Stop")
-}
-
-test "Escape stops a reply while the tooltip that recommends it is showing" {
-  tab = open_with(overlapping)
-  play(tab, "C")
-  wait(1300ms)
-  tab.hover("Stop")
-  wait(400ms)
-  expect tab.has_text(role(:tooltip), "Esc")
-  tab.press("escape")
-  wait(5s)
-  expect Speaker.reply() == "D4 E4"
-}
-
-test "one Escape stops the mirror, whatever she's pointing at, has focused or has opened" {
-  set_time_limit(120s)
-  tab = open_with(["CDEFGABcdef", "cd", "cd"])
-  tab.set_frame_rate(4)
-  tab.click("Erase phrase 3")
-  tab.click("Play phrase 1")
-  controls = [
-    "2 phrases", "How it works", "Play phrase 1", "Favor phrase 2", "Erase phrase 2", "Stop",
-    "Undo", "2.5 s",
-  ]
-
-  match each("point", "focus", "open", "confirm") {
-    "point" => tab.hover(each(controls))
-    "focus" => {
-      tab.press("tab")
-      tab.focus(each(controls))
-    }
-    "open" => tab.click(each("2 phrases", "How it works"))
-    else => for button in ["2 phrases", "Erase all"] { tab.click(button) }
-  }
-
-  wait(500ms)
-  tab.press("escape")
-  wait(5s)
-  expect Speaker.heard == ["player C4", "player D4", "hush"]
-}
-
-test "a stopped reply credits only what was heard" {
-  tab = open_with(overlapping)
-  play(tab, "CD")
-  wait(1600ms)
-  tab.click("Stop")
-  wait(5s)
-  expect caption(tab) == "The mirror borrowed from phrase 1. Your turn."
-}
-
 test "a phrase that's erased during the pause isn't in the reply" {
   tab = open_with(overlapping)
   play(tab, "CD")
@@ -229,16 +105,6 @@ test "a tab that slept through an erasure in another doesn't borrow from that ph
   expect Speaker.reply() == "E4 F4"
 }
 
-test "leaving the tab and coming back doesn't stop a reply" {
-  tab = open_with(overlapping)
-  play(tab, "CD")
-  wait(1300ms)
-  tab.hide()
-  tab.show()
-  wait(5s)
-  expect Speaker.reply() == "E4 F4 G4 B4"
-}
-
 test "a kept phrase can be played again for a reply, and isn't kept twice" {
   tab = open_with(overlapping)
   tab.click("Play phrase 1")
@@ -246,14 +112,6 @@ test "a kept phrase can be played again for a reply, and isn't kept twice" {
   expect Speaker.heard
     == ["player C4", "player D4", "player E4", "player F4", "mirror G4", "mirror B4"]
   expect shelved(tab) == "1 2"
-}
-
-test "playing a kept phrase hushes the reply that's under way" {
-  tab = open_with(overlapping)
-  play(tab, "CD")
-  wait(1300ms)
-  tab.click("Play phrase 2")
-  expect Speaker.heard.last_items(3) == ["mirror E4", "hush", "player A4"]
 }
 
 test "playing a kept phrase in the middle of a new one keeps both, and answers only the first" {

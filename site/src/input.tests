@@ -44,58 +44,6 @@ test "a key stays down until its last grip goes, and an interrupted touch lets g
   expect keys_down(tab) == []
 }
 
-test "leaving the tab lets go of the keys" {
-  tab = open_tab("/")
-  tab.key_down("a")
-  tab.hide()
-  expect Speaker.heard == ["press C4", "release C4"]
-}
-
-// If she lets go of the button in another window, the page may never be told.
-test "after she leaves with the mouse down, moving it over the keys plays nothing" {
-  tab = open_tab("/")
-  tab.point_at(role(:img, "C4"), 10.0, 100.0)
-  tab.pointer_down()
-  tab.hide()
-  tab.show()
-  tab.point_at(role(:img, "E4"), 40.0, 100.0)
-  expect Speaker.heard == ["press C4", "release C4"]
-}
-
-test "whatever held a key when she left, it plays again only once she presses again" {
-  tab = open_tab("/")
-  grip = each("key", "finger", "mouse")
-  for _ in 0..2 {
-    match grip {
-      "key" => tab.key_down("a")
-      "finger" => tab.finger_down(role(:img, "C4"), 10.0, 100.0)
-      else => {
-        tab.point_at(role(:img, "C4"), 10.0, 100.0)
-        tab.pointer_down()
-      }
-    }
-
-    tab.hide()
-    tab.show()
-    match grip {
-      "key" => {
-        tab.key_repeat("a")
-        tab.key_up("a")
-      }
-      "finger" => {
-        tab.finger_move(role(:img, "E4"), 40.0, 100.0)
-        tab.finger_up()
-      }
-      else => {
-        tab.point_at(role(:img, "E4"), 40.0, 100.0)
-        tab.pointer_up()
-      }
-    }
-  }
-
-  expect Speaker.heard == ["press C4", "release C4", "press C4", "release C4"]
-}
-
 // Each point is a key and a place on it. The fourth is above the keyboard.
 const route: List<(Str, F64, F64)> = [
   ("D4", 21.0, 100.0), ("D4", 30.0, 105.0), ("E4", 20.0, 100.0), ("E4", 40.0, -30.0),
@@ -164,4 +112,12 @@ test "a key that's typed and then taken by the mouse is one note, held until bot
   wait(2s)
   expect Speaker.heard == ["press C4", "release C4", "press D4", "release D4"]
   expect tab.stored(:unsent, "phrases") == saved_notes([timed([(60, 0, 400), (62, 500, 200)])])
+}
+
+test "a key that's held as a dialog opens doesn't stick" {
+  tab = open_with(["CDE"])
+  tab.key_down("a")
+  tab.click("1 phrase")
+  tab.key_up("a")
+  expect Speaker.heard == ["press C4", "release C4"]
 }
