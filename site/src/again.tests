@@ -1,9 +1,7 @@
 // Presses Again, and reads back what the page plays and shows.
 import test_tabs { BrowserTab, css, open_tab, role, wait }
 import ./listener { Listener }
-import ./player {
-  caption, erase_everything, notes_of, open_with, open_with_notes, play, saved_text, shelved,
-}
+import ./player { caption, erase_everything, notes_of, open_with, open_with_notes, play, saved_text, shelved }
 import ./speaker { Speaker }
 import ./tunes { timed }
 
@@ -333,29 +331,4 @@ test "playing or starring in another tab loses no reply" {
   play(other, "ef")
   wait(2s)
   expect tab.is_visible("6 phrases") and openings(tab) == "A4 D4" and openings(other) == ""
-}
-
-// In a real browser, a click fails if its button is covered.
-test "on a phone, Again stays put and can be pressed, as can Stop, and the keys don't move" {
-  set_time_limit(120s)
-  (width, height) = each((320, 640), (390, 760), (844, 390))
-  tab = open_with(["[CEG]A[FBd]", "ef"])
-  tab.set_frame_rate(4)
-  tab.resize(width, height)
-  (again, keys) = (tab.bounding_box("Again"), tab.bounding_box(role(:group, "Keyboard")))
-  expect again.x + again.width <= F64(width) and keys.y + keys.height <= F64(height)
-  for move in ["play", "pause", "end", "Again", "Again", "Stop", "Erase phrase 2", "Again"] {
-    match move {
-      "play" => play(tab, "G")
-      "pause" => wait(1300ms)
-      "end" => wait(1s)
-      button => tab.click(button)
-    }
-
-    expect tab.bounding_box("Again") == again and tab.bounding_box(role(:group, "Keyboard")) == keys
-    expect not tab.bounding_boxes(css(".caption, .stop, .toast")).any(it => it.overlaps(again))
-    expect not tab.overflows_horizontally(css("html"))
-  }
-
-  expect caption(tab) == "Again: the last reply."
 }

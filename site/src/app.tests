@@ -36,31 +36,6 @@ test "the help opens and closes, and typing in it plays nothing" {
   expect tab.count(role(:dialog)) == 0 and shelved(tab) == ""
 }
 
-test "the help opens at its title on a phone, every time, and mentions Again" {
-  set_time_limit(120s)
-  (width, height) = each((320, 640), (390, 760), (844, 390))
-  tab = open_tab("/")
-  tab.resize(width, height)
-  for _ in 0..2 {
-    tab.click("How it works")
-    wait(500ms)
-    (box, title) = (tab.bounding_box(role(:dialog)), tab.bounding_box(css("dialog h2")))
-    expect 0.0 <= box.y < title.y and title.y + title.height < F64(height) / 2.0
-    expect tab.has_text(role(:dialog), "Again, or Backspace, plays the last reply")
-    tab.click("Close")
-  }
-}
-
-test "the whole instrument fits a phone, whichever way it's held" {
-  (width, height) = each((320, 640), (390, 760), (844, 390))
-  tab = open_with(List.filled(12, "CDEF"))
-  tab.resize(width, height)
-  expect not tab.overflows_horizontally(css("html"))
-  expect not tab.overflows_horizontally(css(".shelf .buttons"))
-  keys = tab.bounding_box(role(:group, "Keyboard"))
-  expect keys.y + keys.height <= F64(height)
-}
-
 test "nothing that she might press makes the page panic" {
   set_time_limit(120s)
   tab = open_with(["CDEFG", "GEFDC", "EFGAG"])

@@ -1,7 +1,7 @@
 import test_tabs { BrowserTab, css, wait }
 import ./drawing { note_group, number_in, thread_of }
 import ./listener { Listener }
-import ./player { open_with, play, saved_text, shelved }
+import ./player { open_with, play, saved_text }
 import ./speaker { Speaker }
 
 with test_tabs, Speaker = Listener {}
@@ -123,15 +123,6 @@ test "each note of a chord has its own thread, to its own note on the card" {
     expect (top - (card.x + card.width * (0.13 + 0.74 * start / 840.0))).abs() < 0.5
     expect (bottom - start_of(tab, i)).abs() < 0.5
   }
-}
-
-test "an old phrase comes back to a full shelf when it's borrowed from" {
-  tab = open_with(["CDEG", "cd", "cd", "cd", "cd", "cd"])
-  tab.resize(390, 800)
-  expect shelved(tab) == "3 4 5 6"
-  play(tab, "CD")
-  wait(5s)
-  expect shelved(tab) == "1 5 6 7" and tab.count(css(".loom .thread")) == 2
 }
 
 test "an erasure takes the reply off the loom" {

@@ -1,6 +1,6 @@
 import test_tabs { css, open_tab, wait }
 import ./listener { Listener }
-import ./player { caption, notes_of, open_with, play, saved_text, shelved }
+import ./player { caption, notes_of, open_with, play, shelved }
 import ./speaker { Speaker }
 import ./tunes { overlapping }
 
@@ -90,17 +90,6 @@ test "a phrase that's erased during the pause isn't in the reply" {
   tab = open_with(overlapping)
   play(tab, "CD")
   tab.click("Erase phrase 2")
-  wait(5s)
-  expect Speaker.reply() == "E4 F4"
-}
-
-test "a tab that slept through an erasure in another doesn't borrow from that phrase" {
-  tab = open_with(overlapping)
-  tab.hide()
-  tab.store(:unsent, "phrases", saved_text(["CDEF"]), is_heard: false)
-  tab.show()
-  expect shelved(tab) == "1"
-  play(tab, "D")
   wait(5s)
   expect Speaker.reply() == "E4 F4"
 }

@@ -1,8 +1,8 @@
 // Helpers for page tests, which play tunes that are written as in tunes.tests.
 import json
-import test_tabs { BrowserTab, TabStorageArea, css, open_tab, wait }
+import test_tabs { BrowserTab, TabStorageArea, css, open_blank_tab, open_tab, wait }
 import ./memory { Memory }
-import ./notes { Note }
+import ./notes { Note, Phrase }
 import ./timeline
 import ./tunes { tune }
 
@@ -75,5 +75,26 @@ pub fn erase_everything(tab: BrowserTab) {
 pub fn stores_notes(tab: BrowserTab) -> Bool {
   [TabStorageArea.local, :unsent].any(area => {
     tab.stored_keys(area).any(key => (tab.stored(area, key) else "").contains("pitch"))
+  })
+}
+
+pub fn with_first_version_text(text: Str) -> BrowserTab {
+  tab = open_blank_tab()
+  tab.store(:local, "phrases", text)
+  tab
+}
+
+pub fn open_on_phrases(saved_phrases: [Phrase]) -> BrowserTab {
+  tab = open_with_text(`{"phrases":` + json.encode(saved_phrases.list()) + "}")
+  tab.set_frame_rate(4)
+  tab
+}
+
+// The notes on each card, with a * if it's favored.
+pub fn cards(tab: BrowserTab) -> List<Text> {
+  tab.texts(css(".shelf .listen")).map(text => {
+    number = text.to_int() else panic("a card shows its number")
+    is_favored = tab.attribute("Favor phrase {number}", "aria-pressed") == "true"
+    "{notes_of(tab, number)}{if is_favored { "*" } else { "" }}"
   })
 }
