@@ -10,13 +10,14 @@ import unittest
 
 sys.path.insert(0, str(pathlib.Path(__file__).parent.parent / "test"))
 
-from studio.visit import CODES, VisitCase, moves
+from studio.tunes import WHITE_KEYS, moves
+from studio.visit import VisitCase
 
 
 class LongPhrase(VisitCase):
     def test_its_end_is_kept_as_exactly_as_its_beginning(self):
         draw = random.Random(1)
-        notes = [(draw.choice(list(CODES)), 150 if i else 0, 100) for i in range(1200)]
+        notes = [(draw.choice(WHITE_KEYS), 150 if i else 0, 100) for i in range(1200)]
         visit = self.visit()
         visit.perform(moves(notes))
         self.assert_saved(visit, notes)

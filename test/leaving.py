@@ -3,7 +3,8 @@
 import itertools
 import unittest
 
-from studio.visit import A4, B4, C4, C5, D4, E4, F4, G4, VisitCase, moves, tune
+from studio.tunes import A4, B4, C4, C5, D4, E4, F4, G4, moves, tune
+from studio.visit import VisitCase
 
 SCALE = [C4, D4, E4, F4, G4, A4, B4, C5]
 
@@ -82,13 +83,13 @@ class Leaving(VisitCase):
         visit = self.visit()
         for button, kind in itertools.product(("right", "middle", "left"), ("Pressed", "Released")):
             point = visit.points[A4 if button == "left" else C4]
-            self.studio.send("Input.dispatchMouseEvent", type=f"mouse{kind}", button=button, **point)
+            self.browser.send("Input.dispatchMouseEvent", type=f"mouse{kind}", button=button, **point)
         self.assertEqual(visit.pitches(), [A4])
 
     def test_a_key_comes_up_with_the_main_button_though_another_is_down(self):
         visit = self.visit()
         for kind, button, buttons in [("Pressed", "left", 1), ("Pressed", "right", 3), ("Released", "left", 2)]:
-            self.studio.send(
+            self.browser.send(
                 "Input.dispatchMouseEvent", type=f"mouse{kind}", button=button, buttons=buttons, **visit.points[A4])
             self.assertEqual(visit.keys_down(), [buttons & 1] * 2)
 

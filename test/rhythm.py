@@ -3,7 +3,8 @@
 import time
 import unittest
 
-from studio.visit import A4, B4, C4, C5, D4, D5, E4, F4, G4, VisitCase, moves, tune
+from studio.tunes import A4, B4, C4, C5, D4, D5, E4, F4, G4, moves, tune
+from studio.visit import VisitCase
 
 
 class Rhythm(VisitCase):
@@ -19,7 +20,7 @@ class Rhythm(VisitCase):
     def test_a_busy_page_does_not_split_a_chord(self):
         notes = [(G4, 0, 200), (C4, 20, 200), (E4, 20, 200), (A4, 300, 200)]
         visit = self.visit()
-        visit.perform(moves(notes) + [(5, "busy", 150)])
+        visit.perform(moves(notes) + [(5, "stall", 150)])
         self.assert_saved(visit, notes)
 
     def test_a_busy_page_does_not_join_steps(self):
@@ -27,14 +28,14 @@ class Rhythm(VisitCase):
         for grip in ("key", "finger"):
             with self.subTest(grip):
                 visit = self.visit()
-                visit.perform(moves(notes, grip) + [(5, "busy", 350)])
+                visit.perform(moves(notes, grip) + [(5, "stall", 350)])
                 self.assert_saved(visit, notes)
 
     def test_a_slide_keeps_each_key_that_it_crossed(self):
         notes = [(C4, 0, 100), (D4, 100, 100), (E4, 100, 100), (F4, 100, 100)]
         slide = [(0, "down", C4), (100, "move", D4), (200, "move", E4), (300, "move", F4), (400, "up", F4)]
         visit = self.visit()
-        visit.perform([(at, "mouse", *move) for at, *move in slide] + [(20, "busy", 500)])
+        visit.perform([(at, "mouse", *move) for at, *move in slide] + [(20, "stall", 500)])
         self.assert_saved(visit, notes)
 
         # The browser hands over all of one finger's moves before the other's.
@@ -42,22 +43,22 @@ class Rhythm(VisitCase):
         visit = self.visit()
         visit.perform(
             [(at, "finger", *move, C4) for at, *move in slide]
-            + [(at, "finger", *move, C5) for at, *move in other] + [(70, "busy", 500)])
+            + [(at, "finger", *move, C5) for at, *move in other] + [(70, "stall", 500)])
         self.assert_saved(visit, [(C4, 0, 100)] + [(it, 50, 100) for it in (C5, D4, B4, E4, A4, F4)])
 
     def test_a_key_that_is_let_go_for_her_is_held_until_she_asked(self):
         keys = [("key", "down", code) for code in ("Escape", "Backspace", "Meta")]
-        for ending in [*keys, ("click", ".again"), ("click", ".listen")]:
+        for ending in [*keys, ("click", "Again"), ("click", "Play phrase 1")]:
             with self.subTest(ending):
                 visit = self.visit(tune(C4, D4))
                 visit.perform(moves(tune(C4)))
                 visit.wait_for_caption("The mirror borrowed")
-                visit.perform(moves(tune(G4)) + [(300, "key", "down", A4), (350, "busy", 400), (500, *ending)])
+                visit.perform(moves(tune(G4)) + [(300, "key", "down", A4), (350, "stall", 400), (500, *ending)])
                 self.assert_saved(visit, tune(C4, D4), tune(G4, A4))
 
     def test_escape_calls_off_a_reply_though_the_page_is_busy(self):
         # The first stall begins before the phrase does, and the second outlasts the pause.
-        for stall in [(0, "busy", 1000), (600, "busy", 1500)]:
+        for stall in [(0, "stall", 1000), (600, "stall", 1500)]:
             with self.subTest(stall):
                 visit = self.visit(tune(C4, D4, E4, F4))
                 visit.perform(moves(tune(C4, D4), start=20) + [stall, (820, "key", "down", "Escape")])

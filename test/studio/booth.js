@@ -1,9 +1,6 @@
 // Runs in the page before its own script. It puts the page's timers and its Web Audio on one clock,
 // which moves only when the test says so. A recording is then the same on a slow machine.
-function openBooth({ saved, seconds, rate, hasEcho, isStereo }) {
-  // The page takes these in, as it does those that its first version saved.
-  localStorage.setItem("phrases", saved);
-
+function openBooth({ seconds, rate, hasEcho, isStereo }) {
   const audio = new OfflineAudioContext(isStereo ? 2 : 1, seconds * rate, rate);
   const resume = audio.resume.bind(audio);
   Object.defineProperty(audio, "state", { value: "running" });

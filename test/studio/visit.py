@@ -1,12 +1,9 @@
 """Plays the built page on the real clock. Times are in milliseconds."""
-import json
 import math
 import time
 
-from . import StudioCase, saved_text
-
-C4, D4, E4, F4, G4, A4, B4, C5, D5 = 60, 62, 64, 65, 67, 69, 71, 72, 74
-CODES = dict(zip((C4, D4, E4, F4, G4, A4, B4, C5, D5), (f"Key{it}" for it in "ASDFGHJKL")))
+from .page import BrowserCase, Page, button
+from .tunes import WHITE_KEYS, script_that_keeps
 
 # Notes each tone that's given to Web Audio. A tone is two waves, of which the first has its pitch.
 SPY = """
@@ -31,105 +28,77 @@ KEY_POINTS = """[...document.querySelectorAll(".key:not(.black)")]
   .map((box) => ({ x: box.x + box.width / 2, y: box.y + box.height * 0.8 }))"""
 
 
-def tune(*steps):
-    """Each step is a pitch, or a list of them for a chord. Gives (pitch, gap, hold) for each note."""
-    chords = [step if isinstance(step, list) else [step] for step in steps]
-    notes = [(pitch, 10 if i else 300, 200) for chord in chords for i, pitch in enumerate(chord)]
-    return [(notes[0][0], 0, 200), *notes[1:]]
-
-
-def moves(notes, grip="key", start=0):
-    """The steps by which a "key", a "finger" or the "mouse" plays these notes."""
-    steps = []
-    for pitch, gap, hold in notes:
-        start += gap
-        steps += [(start, grip, "down", pitch), (start + hold, grip, "up", pitch)]
-    return steps
-
-
-class Visit:
-    def __init__(self, studio):
-        self.studio = studio
+class Visit(Page):
+    def __init__(self, browser):
+        super().__init__(browser)
         self.wait_for(lambda: self.read("!!document.querySelector('.key')"))
-        self.points = dict(zip(CODES, self.read(KEY_POINTS)))
+        self.points = dict(zip(WHITE_KEYS, self.read(KEY_POINTS)))
+        assert self.points, "the page didn't open"
 
-    def read(self, script):
-        return json.loads(self.studio.evaluate(f"JSON.stringify({script})"))
-
-    def wait_for(self, condition):
-        deadline = time.monotonic() + 20
-        while not condition() and time.monotonic() < deadline:
-            time.sleep(0.02)
-
-    def perform(self, steps):
-        """Sends each step on time, whether or not the page has taken the one before.
-
-        A step is its time, the name of one of the next methods, and that method's arguments.
-        Each event is stamped with its step's time, as a real device stamps its own.
-        """
+    def perform(self, events):
+        """Sends each event on time, whether or not the page has taken the one before."""
+        # A page that's stalled couldn't say where its buttons are.
         self.boxes = {
-            step[2]: self.read(f"document.querySelector('{step[2]}').getBoundingClientRect()")
-            for step in steps if step[1] == "click"
+            event[2]: self.read(f"{button(event[2])}.getBoundingClientRect()")
+            for event in events if event[1] == "click"
         }
-        began = time.time()
-        for at, method, *arguments in sorted(steps, key=lambda step: step[0]):
-            self.stamp = began + at / 1000
-            time.sleep(max(0, self.stamp - time.time()))
-            getattr(self, method)(*arguments)
+        self.began = time.time()
+        super().perform(events)
 
-    def key(self, direction, pitch_or_code):
-        code = CODES.get(pitch_or_code, pitch_or_code)
-        kind = {"down": "rawKeyDown", "up": "keyUp"}[direction]
-        self.studio.post("Input.dispatchKeyEvent", type=kind, code=code, key=code, timestamp=self.stamp)
+    def run_until(self, at):
+        self.stamp = self.began + at / 1000
+        time.sleep(max(0, self.stamp - time.time()))
+
+    def dispatch(self, method, **params):
+        """It's stamped with its event's time, as a real device stamps its own."""
+        self.browser.post(method, timestamp=self.stamp, **params)
+
+    def stall(self, length):
+        script = f"for (const end = performance.now() + {length}; performance.now() < end;);"
+        self.browser.post("Runtime.evaluate", expression=script)
 
     def mouse(self, direction, pitch):
         kind = {"down": "mousePressed", "move": "mouseMoved", "up": "mouseReleased"}[direction]
-        self.studio.post(
-            "Input.dispatchMouseEvent", type=kind, button="left", timestamp=self.stamp, **self.points[pitch])
+        self.dispatch("Input.dispatchMouseEvent", type=kind, button="left", **self.points[pitch])
 
     def finger(self, direction, pitch, first_pitch=None):
         """A finger is known by the key that it came down on."""
         kind = {"down": "touchStart", "move": "touchMove", "up": "touchEnd"}[direction]
         point = {"id": first_pitch or pitch, **self.points[pitch]}
-        self.studio.post("Input.dispatchTouchEvent", type=kind, touchPoints=[point], timestamp=self.stamp)
+        self.dispatch("Input.dispatchTouchEvent", type=kind, touchPoints=[point])
 
-    def click(self, selector):
-        box = self.boxes[selector]
+    def click(self, name):
+        box = self.boxes[name]
+        point = {"x": box["x"] + box["width"] / 2, "y": box["y"] + box["height"] / 2}
         for kind in ("mousePressed", "mouseReleased"):
-            self.studio.post(
-                "Input.dispatchMouseEvent", type=kind, button="left", clickCount=1, timestamp=self.stamp,
-                x=box["x"] + box["width"] / 2, y=box["y"] + box["height"] / 2)
+            self.dispatch("Input.dispatchMouseEvent", type=kind, button="left", clickCount=1, **point)
+
+    def hover(self, pitch):
+        self.dispatch("Input.dispatchMouseEvent", type="mouseMoved", **self.points[pitch])
 
     def wait(self):
         pass
 
-    def busy(self, length):
-        script = f"for (const end = performance.now() + {length}; performance.now() < end;);"
-        self.studio.post("Runtime.evaluate", expression=script)
-
-    def hover(self, pitch):
-        self.studio.post("Input.dispatchMouseEvent", type="mouseMoved", timestamp=self.stamp, **self.points[pitch])
-
     def tell(self, name):
         """Sends the page this event of the window's, and none of those that often come with it."""
-        self.studio.evaluate(f"dispatchEvent(new Event('{name}'))")
+        self.browser.evaluate(f"dispatchEvent(new Event('{name}'))")
 
     def leave(self):
         """Goes to another page in this tab."""
-        self.studio.evaluate("window.hasLeft = true")
-        self.studio.send("Page.navigate", url=f"{self.studio.address}elsewhere")
+        self.browser.evaluate("window.hasLeft = true")
+        self.browser.send("Page.navigate", url=f"{self.browser.address}elsewhere")
 
     def come_back(self):
-        history = self.studio.send("Page.getNavigationHistory")
-        self.studio.send("Page.navigateToHistoryEntry", entryId=history["entries"][-2]["id"])
-        self.studio.receive(lambda it: it.get("params", {}).get("frame", {}).get("url") == self.studio.address)
+        history = self.browser.send("Page.getNavigationHistory")
+        self.browser.send("Page.navigateToHistoryEntry", entryId=history["entries"][-2]["id"])
+        self.browser.receive(lambda it: it.get("params", {}).get("frame", {}).get("url") == self.browser.address)
         assert self.read("'hasLeft' in window"), "the browser loaded the page afresh"
 
     def freeze(self):
-        self.studio.send("Page.setWebLifecycleState", state="frozen")
+        self.browser.send("Page.setWebLifecycleState", state="frozen")
 
     def thaw(self):
-        self.studio.send("Page.setWebLifecycleState", state="active")
+        self.browser.send("Page.setWebLifecycleState", state="active")
 
     def saved(self):
         """Each kept phrase, as (pitch, gap, hold) for each note."""
@@ -158,18 +127,11 @@ class Visit:
         self.wait_for(lambda: self.caption().startswith(opening))
 
 
-class VisitCase(StudioCase):
+class VisitCase(BrowserCase):
     def visit(self, *phrases):
         """Closes the last visit, and opens the page with storage of its own and these phrases kept."""
-        studio = self.studio
-        studio.session = None
-        for old in studio.send("Target.getBrowserContexts")["browserContextIds"]:
-            studio.send("Target.disposeBrowserContext", browserContextId=old)
-
-        # The page takes these in, as it does those that its first version saved.
-        keep = f"localStorage.setItem('phrases', {json.dumps(saved_text(phrases))});"
-        studio.open_page(first_script=keep + SPY, **studio.send("Target.createBrowserContext"))
-        return Visit(studio)
+        self.browser.open_afresh(script_that_keeps(phrases) + SPY)
+        return Visit(self.browser)
 
     def assert_saved(self, visit, *phrases):
         """A saved time may be 2 ms from the browser's own."""
