@@ -10,6 +10,25 @@ from studio.tunes import HERTZ
 
 
 class Standstill(BoothCase):
+    def test_a_reply_goes_on_note_by_note_after_a_stall(self):
+        scale = [(pitch, 600, 500) for pitch in range(60, 66)]
+        recording = self.record(8, CALL + [(REPLY_START + 100, "stall", 3400)], [scale])
+        for i, (pitch, _, _) in enumerate(scale[2:]):
+            self.assert_in_tune(recording, REPLY_START + 3500 + 600 * i + 240, pitch)
+
+    def test_a_stall_lengthens_one_gap_at_most_and_no_note_is_hurried_or_lost(self):
+        # The phrase is played again, and then the reply goes round it, from its second note.
+        phrase = [(pitch, 500, 100) for pitch in (60, 64, 67, 60)]
+        gaps = [500, 500, 500, 600, 500, 500]
+        for start, length in itertools.product((200, 1050, 1900, 2400), (60, 450, 1700)):
+            with self.subTest(start=start, length=length):
+                events = [(100, "activate", "Play phrase 1"), (start, "stall", length)]
+                onsets = self.record(6, events, [phrase]).onsets(AUDIBLE)
+                self.assertGreater(len(onsets), len(gaps))
+                extra = sorted(b - a - gap for a, b, gap in zip(onsets, onsets[1:], gaps))
+                self.assertTrue(all(abs(it) <= 15 for it in extra[:-1]), extra)
+                self.assertTrue(-15 <= extra[-1] <= length, extra)
+
     def test_no_gap_is_cut_short_whichever_clock_stops_and_whenever(self):
         for seed, kind in enumerate(["stall", "sleep", "freeze", "hiccup"] * 4):
             with self.subTest(seed=seed, kind=kind):

@@ -17,10 +17,20 @@ pub data ThreadPath { top_x: F64, top_y: F64, end_x: F64, end_y: F64, curve_top:
 pub fn thread_of(tab: BrowserTab, note: Int) -> ThreadPath {
   path = tab.attribute(css("{note_group(note)} .thread"), "d") else panic("it has no path")
   match path.words().list().filter_map(word => word.to_float()) {
-    [top_x, top_y, _, _, _, _, end_x, end_y] =>
-      ThreadPath { top_x, top_y, end_x, end_y, curve_top: none }
-    [top_x, top_y, turn_y, _, first_y, _, second_y, end_x, end_y] =>
-      ThreadPath { top_x, top_y, end_x, end_y, curve_top: [turn_y, first_y, second_y, end_y].min() }
+    [top_x, top_y, _, _, _, _, end_x, end_y] => ThreadPath {
+      top_x,
+      top_y,
+      end_x,
+      end_y,
+      curve_top: none,
+    }
+    [top_x, top_y, turn_y, _, first_y, _, second_y, end_x, end_y] => ThreadPath {
+      top_x,
+      top_y,
+      end_x,
+      end_y,
+      curve_top: [turn_y, first_y, second_y, end_y].min(),
+    }
     else => panic("{path} isn't a thread's path")
   }
 }

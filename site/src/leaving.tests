@@ -1,4 +1,5 @@
-// Leaves the page while she or the mirror is playing. test/leaving.py does so on the real clock.
+// Leaves the page while she or the mirror is playing. test/leaving.py and
+// test/coming_back.py do so on the real clock.
 import test_tabs { open_tab, role, wait }
 import ./listener { Listener }
 import ./player { notes_of, open_with, play, shelved }

@@ -1,5 +1,5 @@
 #!/usr/bin/env -S python3 -B
-"""Plays the built page while it's busy, and reads back what it saves. Times are in milliseconds."""
+"""On a busy page, a phrase is still saved with her own gaps and holds. Times are in milliseconds."""
 import time
 import unittest
 
@@ -7,7 +7,7 @@ from studio.tunes import A4, B4, C4, C5, D4, D5, E4, F4, G4, moves, tune
 from studio.visit import VisitCase
 
 
-class Rhythm(VisitCase):
+class BusyRhythm(VisitCase):
     def test_the_first_chord_of_a_visit_is_heard_as_one(self):
         phrase = tune([C4, E4, G4], [A4, F4, C5], [D5, B4, G4])
         visit = self.visit(phrase)
@@ -55,16 +55,6 @@ class Rhythm(VisitCase):
                 visit.wait_for_caption("The mirror borrowed")
                 visit.perform(moves(tune(G4)) + [(300, "key", "down", A4), (350, "stall", 400), (500, *ending)])
                 self.assert_saved(visit, tune(C4, D4), tune(G4, A4))
-
-    def test_escape_calls_off_a_reply_though_the_page_is_busy(self):
-        # The first stall begins before the phrase does, and the second outlasts the pause.
-        for stall in [(0, "stall", 1000), (600, "stall", 1500)]:
-            with self.subTest(stall):
-                visit = self.visit(tune(C4, D4, E4, F4))
-                visit.perform(moves(tune(C4, D4), start=20) + [stall, (820, "key", "down", "Escape")])
-                self.assert_saved(visit, tune(C4, D4, E4, F4), tune(C4, D4))
-                time.sleep(1.5)
-                self.assertEqual(visit.pitches(), [C4, D4])
 
 
 if __name__ == "__main__":

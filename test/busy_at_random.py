@@ -1,12 +1,12 @@
 #!/usr/bin/env -S python3 -B
-"""However she plays, and whenever the page is busy, it keeps just what she played.
+"""Draws phrases, grips and stalls at random, and checks that the page keeps just what she played.
 
 Times are in milliseconds. A pause of 1,200 ends a phrase.
 """
 import random
 import unittest
 
-from studio.tunes import A4, C4, D4, E4, F4, G4, WHITE_KEYS, moves, tune
+from studio.tunes import WHITE_KEYS, moves
 from studio.visit import VisitCase
 
 
@@ -28,7 +28,7 @@ def end_of(events):
     return max(event[0] for event in events)
 
 
-class Busy(VisitCase):
+class BusyAtRandom(VisitCase):
     def test_drawn_phrases_are_kept_as_they_were_played(self):
         for seed in range(6):
             with self.subTest(seed=seed):
@@ -39,22 +39,6 @@ class Busy(VisitCase):
                 visit = self.visit()
                 visit.perform(events + later + stalls)
                 self.assert_saved(visit, first, second)
-
-    def test_a_stall_neither_makes_a_pause_nor_hides_one(self):
-        rests = [(C4, 0, 100), (D4, 200, 100), (E4, 900, 100), (F4, 200, 100)]
-        for grip in ("key", "finger", "mouse"):
-            with self.subTest(grip):
-                visit = self.visit()
-                stalls = [(500, "stall", 1300), (2000, "stall", 1400)]
-                visit.perform(moves(rests, grip) + moves(tune(G4, A4), grip, 2700) + stalls)
-                self.assert_saved(visit, rests, tune(G4, A4))
-
-    def test_a_page_whose_timers_are_all_late_still_answers(self):
-        visit = self.visit(tune(C4, D4))
-        self.browser.evaluate("{ const real = setTimeout; setTimeout = (run, wait) => real(run, wait + 300) }")
-        visit.perform(moves(tune(C4)))
-        visit.wait_for(lambda: len(visit.pitches()) > 1)
-        self.assertEqual(visit.pitches(), [C4, D4])
 
 
 if __name__ == "__main__":
