@@ -39,6 +39,8 @@ pub fn whole_of(event: PointerEvent) -> browser.PointerEvent {
   browser.event_of(event.handle)?.as<browser.PointerEvent>() else panic("it's a pointer's event")
 }
 
+// How long before a handler's event an earlier one happened. Counting back by this keeps every time
+// on the clock of the handlers' stamps.
 fn time_between(earlier: Event, handled: EventHandle) -> F64 {
   later = browser.event_of(handled) else panic("its handler is still running")
   later.time_stamp - earlier.time_stamp
